@@ -1,0 +1,182 @@
+// The vine's body and its store of energy. Nothing outside this module can change either, so the
+// rules here hold whatever the tips, gravity and the owner try to do.
+import ./geometry { Cell, Point, cell_height, cell_width, dot, toward, up }
+import ./room { Room }
+
+// How far each node is from its parent.
+pub const stem_length = 2 * dot
+
+pub const stem_cost = 2000
+pub const leaf_cost = 3000
+
+// What the two leaves of a new cutting have stored.
+pub const starting_energy = 40_000
+
+// The most energy that a leaf can hold.
+pub const leaf_capacity = 20_000
+
+// A share of full sunlight, in thousandths.
+pub type Light = Int where 0 <= it <= 1000
+
+// `light` is how much of the daylight has lately been reaching the leaf.
+pub data Leaf { born: Int, light: Light }
+
+// The far end of a short piece of stem. `born` is a tick, and `hold` is what its tendril has
+// caught.
+pub data Node {
+  parent: Size,
+  at: Point,
+  heading: Int,
+  born: Int,
+  hold: Point? = none,
+  leaf: Leaf? = none,
+}
+
+// The root is the first node, and its `parent` means nothing.
+pub type Vine { pub readonly room: Room, pub readonly nodes: List<Node>, pub readonly stored: Size }
+  claim @nodes.size > 0 and @nodes[0].at == @room.root.center()
+  // Every node is joined to an older one, by a piece of stem that has nothing in its way.
+  claim every index in 1..@nodes.size {
+    @nodes[index].parent < index
+      and can_join(@room, @nodes[@nodes[index].parent].at, @nodes[index].at)
+  }
+  // Whatever is added is paid for from the store, which only `gather` fills.
+  claim every method except [gather] {
+    @stored <= old @stored and worth(@nodes) - worth(old @nodes) <= old @stored - @stored
+  }
+
+// What it costs to grow these nodes and their leaves.
+pub spec fn worth(nodes: [Node]) -> Int {
+  nodes.size * stem_cost + nodes.count(node => node.leaf is not none) * leaf_cost
+}
+
+// Whether one piece of stem can run between two points. It's no longer than a cell, so the corners
+// of the box around it are in all of the cells that it could touch.
+pub fn can_join(room: Room, from: Point, to: Point) -> Bool {
+  (from.x - to.x).abs() <= stem_length
+    and (from.y - to.y).abs() <= stem_length
+    and room.is_open(from.cell())
+    and room.is_open(to.cell())
+    and room.is_open(Point { x: from.x, y: to.y }.cell())
+    and room.is_open(Point { x: to.x, y: from.y }.cell())
+}
+
+// No point of any stem is in a shelf, or in anything else that's solid, or outside the room.
+pub proof fn stems_miss_shelves(vine: Vine, index: Int, point: Point) {
+  require 1 <= index < vine.nodes.size
+  require is_between(point, vine.nodes[vine.nodes[index].parent].at, vine.nodes[index].at)
+  claim vine.room.has(point.cell()) and vine.room.square(point.cell()).tile is not :solid
+}
+
+spec fn is_between(point: Point, a: Point, b: Point) -> Bool {
+  min(a.x, b.x) <= point.x <= max(a.x, b.x) and min(a.y, b.y) <= point.y <= max(a.y, b.y)
+}
+
+// Unbroken stem leads from every node, and so from every leaf, to where the vine was planted.
+pub proof fn leaves_reach_the_root(vine: Vine, index: Size) {
+  require index < vine.nodes.size
+  claim leads_to(vine.nodes, index, vine.room.root.center())
+  decreases index
+
+  if index > 0 { leaves_reach_the_root(vine, vine.nodes[index].parent) }
+}
+
+spec fn leads_to(nodes: [Node], index: Int, root: Point) -> Bool {
+  decreases index
+
+  node = nodes.get(index) else return false
+  if index == 0 { return node.at == root }
+  node.parent < index
+    and (node.at.x - nodes[node.parent].at.x).abs() <= 2 * dot
+    and (node.at.y - nodes[node.parent].at.y).abs() <= 2 * dot
+    and leads_to(nodes, node.parent, root)
+}
+
+// A cutting with two leaves, which is small enough to fit in the root's own cell.
+pub fn Vine.new(take room: Room, tick: Int) -> Vine {
+  require room.is_open(room.root)
+
+  root = Node {
+    parent: 0,
+    at: room.root.center(),
+    heading: up,
+    born: tick,
+    leaf: Leaf { born: tick, light: 0 },
+  }
+
+  shoot = Node { ..root, at: Point { x: root.at.x, y: root.at.y - stem_length } }
+  prove root.at.cell() == room.root and shoot.at.cell() == room.root
+  prove can_join(room, root.at, shoot.at)
+  Vine { room, nodes: [root, shoot], stored: starting_energy }
+}
+
+pub fn Vine.leaf_count(self) -> Size { @nodes.count(node => node.leaf is not none) }
+
+// What the leaves make in one tick of this much daylight.
+pub fn Vine.harvest(self, daylight: Light) -> Int {
+  claim if daylight == 0 or @leaf_count() == 0 { result == 0 }
+
+  @nodes.sum(node => node.light()) * daylight / 5000
+}
+
+fn Node.light(self) -> Int {
+  if @leaf is some(leaf) { leaf.light } else { 0 }
+}
+
+// Stores what the leaves make in one tick, as far as they have room. Keeping the stems alive takes
+// a share, but never all of it, so that a leggy vine can still recover.
+pub fn Vine.gather(edit self, daylight: Light) {
+  claim @nodes == old @nodes and @room == old @room
+  claim @stored <= old @stored + @harvest(daylight)
+  claim @stored <= @leaf_count() * leaf_capacity
+
+  made = @harvest(daylight)
+  kept = max(made - @nodes.size * 2, made / 10)
+  @stored = min(@stored + kept, @leaf_count() * leaf_capacity)
+}
+
+// Grows a piece of stem, which becomes the last node. Returns false if the vine can't pay for it,
+// or if something is in the way.
+pub fn Vine.extend(edit self, parent: Size, heading: Int, tick: Int) -> Bool {
+  require parent < @nodes.size
+  claim result == old (@stored >= stem_cost and @has_room(parent, heading))
+  claim if result {
+    @nodes.size == old @nodes.size + 1 and @stored == old @stored - stem_cost
+  } else {
+    self == old self
+  }
+
+  if @stored < stem_cost or not @has_room(parent, heading) { return false }
+  @stored -= stem_cost
+  @nodes.push(Node { parent, at: @nodes[parent].ahead(heading), heading, born: tick })
+  true
+}
+
+// Where a piece of stem that grew from this node would end.
+pub fn Node.ahead(self, heading: Int) -> Point { @at.plus(toward(heading, stem_length)) }
+
+pub fn Vine.has_room(self, parent: Size, heading: Int) -> Bool {
+  can_join(@room, @nodes[parent].at, @nodes[parent].ahead(heading))
+}
+
+// Grows a leaf. Returns false if the vine can't pay for it, or if the node already has one.
+pub fn Vine.unfurl(edit self, index: Size, leaf: Leaf) -> Bool {
+  require index < @nodes.size
+  claim result == old (@stored >= leaf_cost and @nodes[index].leaf is none)
+  claim if result {
+    @nodes[index].leaf == leaf and @stored == old @stored - leaf_cost
+  } else {
+    self == old self
+  }
+
+  if @stored < leaf_cost or @nodes[index].leaf is not none { return false }
+  @stored -= leaf_cost
+  @nodes[index].leaf = leaf
+  true
+}
+
+pub fn Vine.set_light(edit self, index: Size, light: Light) {
+  require index < @nodes.size
+
+  if @nodes[index].leaf is some(leaf) { @nodes[index].leaf = Leaf { ..leaf, light } }
+}
