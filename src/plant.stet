@@ -1,0 +1,98 @@
+// The whole living plant, and what it does in each tick. Nothing here reads a clock or draws a
+// random number that its seed doesn't fix, so the same plant always has the same future.
+import random
+import ./light { Canopy }
+import ./room { Room }
+import ./ticks { day, hour }
+import ./tip { Tip, promise }
+import ./vine { Leaf, Vine, leaf_cost, stem_cost }
+import ./geometry
+
+// The least time that a tip takes to grow a node.
+const growing_time = 9
+
+// A tip that hasn't grown for this long stops for good.
+const patience = 2 * day
+
+const nodes_per_leaf = 4
+
+pub type Plant {
+  pub readonly seed: Int,
+  pub readonly planted: Int,
+  pub readonly tick: Int,
+  pub readonly vine: Vine,
+  pub readonly tips: List<Tip>,
+  next_tip_id: Int,
+}
+
+pub fn Plant.new(take room: Room, seed: Int, tick: Int) -> Plant {
+  tips: List<Tip> = [Tip { id: 0, node: 1, last_grew: tick }]
+  Plant { seed, planted: tick, tick, vine: Vine.new(room, tick), tips, next_tip_id: 1 }
+}
+
+pub fn Plant.daylight(self) -> vine.Light { light.daylight(@seed, @tick) }
+
+pub fn Plant.live_one_tick(edit self) {
+  @tick += 1
+  is_on_the_hour = @tick % hour == 0
+  if is_on_the_hour and @daylight() > 0 { light.shine_on(edit @vine, @tick) }
+  @vine.gather(@daylight())
+  if @tick % 3 == 0 { @feed_tips() }
+  if is_on_the_hour { @wake_a_bud() }
+}
+
+// The most promising tip may empty the store. Each of the others has to leave more in it than the
+// one before, so they only grow in good times.
+fn reserve(rank: Int) -> Int { rank * (stem_cost + leaf_cost) }
+
+fn Plant.feed_tips(edit self) {
+  @tips.retain(tip => @tick - tip.last_grew < patience)
+  canopy = Canopy.new(@vine)
+  @tips.sort_by(tip => -promise(@vine, canopy, tip.node))
+  for rank in 0..@tips.size {
+    is_rested = @tick - @tips[rank].last_grew >= growing_time
+    if is_rested and @vine.stored >= stem_cost + leaf_cost + reserve(rank) {
+      @grow_tip(rank, canopy)
+    }
+  }
+}
+
+fn Plant.grow_tip(edit self, rank: Size, canopy: Canopy) {
+  edit tip = @tips[rank]
+  heading = tip.steer(@vine, canopy) else return
+  if not @vine.extend(tip.node, heading, @tick) { panic("the way was open and paid for") }
+  tip = Tip { ..tip, node: @vine.nodes.size - 1, last_grew: @tick, length: tip.length + 1 }
+  if tip.length % nodes_per_leaf == 0 { grow_leaf(edit @vine, canopy, tip.node, @tick) }
+}
+
+fn grow_leaf(edit vine: Vine, canopy: Canopy, node: Size, tick: Int) {
+  expected = canopy.light_at(vine.room, light.sun(vine.room, tick), vine.nodes[node].at.cell())
+  if not vine.unfurl(node, Leaf { born: tick, light: expected }) { panic("the leaf was paid for") }
+}
+
+// Starts a side shoot, if there's energy left over when all of the tips have had theirs.
+fn Plant.wake_a_bud(edit self) {
+  if @tips.size >= 1 + @vine.leaf_count().isqrt() / 2 { return }
+  if @vine.stored < stem_cost + leaf_cost + reserve(@tips.size) { return }
+
+  var dice = random.stream(@seed + 1, @tick)
+  buds = List
+    .filled_by(6, _ => dice.below(@vine.nodes.size))
+    .filter(node => not @tips.any(tip => tip.node == node))
+  canopy = Canopy.new(@vine)
+  node = buds.max_by(bud => promise(@vine, canopy, bud)) else return
+  @sprout(node)
+}
+
+// A new shoot leaves its stem at an angle, to whichever side has room.
+fn Plant.sprout(edit self, node: Size) {
+  bud = Tip { id: @next_tip_id, node, last_grew: @tick }
+  for turn in [60, -60, 120, -120, 0, 180] {
+    heading = @vine.nodes[node].heading + turn * geometry.degree * bud.hand()
+    if @vine.extend(node, heading.floor_mod(geometry.full_turn), @tick) {
+      @tips.push(Tip { ..bud, node: @vine.nodes.size - 1 })
+      @next_tip_id += 1
+      return
+    }
+  }
+}
