@@ -1,0 +1,145 @@
+// Draws the room and the plant. Stems are braille dots, and everything else takes a whole
+// character.
+import extra/tui
+import ./geometry { Cell, Point, degree, dot, toward }
+import ./light { Canopy }
+import ./palette { Rgb }
+import ./plant { Plant }
+import ./room { Room }
+import ./ticks { day }
+import ./vine { Leaf, Node }
+
+// One character of the picture. If it has `dots`, they're drawn in place of its glyph.
+data Mark { glyph: Char = ' ', dots: u8 = 0, ink: Rgb = palette.frame, paper: Rgb }
+
+type Picture { room: read Room, marks: List<Mark> }
+
+pub fn draw(plant: Plant) -> tui.Frame {
+  var picture = backdrop(plant)
+  picture.draw_stems(plant)
+  picture.draw_leaves(plant)
+  picture.to_frame(plant.daylight())
+}
+
+fn backdrop(plant: Plant) -> Picture {
+  room = plant.vine.room
+  (canopy, sun, daylight) = (Canopy.new(plant.vine), light.sun(room, plant.tick), plant.daylight())
+  shade = palette.night_wall.toward(palette.day_wall, daylight, 500)
+  sky = sky_color(plant)
+  marks = List.filled_by(room.columns * room.rows, index => {
+    cell = Cell { column: index % room.columns, row: index / room.columns }
+    square = room.square(cell)
+    beam = canopy.sunbeam(room, sun, cell) * light.glow(room, cell) / 1000 * daylight / 1000
+    wall = shade.toward(palette.sunlit_wall, beam, 1000)
+    match square.tile {
+      :air => Mark { paper: wall }
+      :glass if daylight > 0 and cell == sun => Mark { glyph: '☼', ink: palette.sun, paper: sky }
+      :glass if daylight == 0 and index * index % 23 == 2 => Mark {
+        glyph: '·',
+        ink: palette.star,
+        paper: sky,
+      }
+      :glass => Mark { paper: sky }
+      :frame => Mark { glyph: frame_glyph(room, cell), paper: wall }
+      :solid => furniture(square.glyph, cell, shade)
+    }
+  })
+
+  Picture { room, marks }
+}
+
+fn sky_color(plant: Plant) -> Rgb {
+  at_noon =
+    palette.gray_sky.toward(palette.day_sky, light.weather(plant.seed, plant.tick).percent - 55, 45)
+  palette.night_sky
+    .toward(palette.dawn_sky, plant.daylight(), 120)
+    .toward(at_noon, plant.daylight() - 120, 300)
+}
+
+// Joins a piece of the window's frame to the pieces around it.
+fn frame_glyph(room: Room, cell: Cell) -> Char {
+  var sides = 0
+  for bit, (columns, rows) in [(0, -1), (1, 0), (0, 1), (-1, 0)] {
+    if room.square(cell.moved(columns, rows)).tile is :frame { sides += 1 << bit }
+  }
+
+  "┼│─└││┌├─┘─┴┐┤┬┼".char_list()[sides]
+}
+
+fn furniture(glyph: Char, cell: Cell, wall: Rgb) -> Mark {
+  match glyph {
+    '=' => Mark { glyph: '═', ink: palette.grain, paper: palette.wood }
+    '#' => Mark { glyph: '▉', ink: palette.books[cell.column % palette.books.size], paper: wall }
+    else => Mark { glyph, ink: palette.clay, paper: wall }
+  }
+}
+
+// The bit of a braille character for each of its dots, by row and then column.
+const braille_bits: [[u8; 2]; 4] = [[1, 8], [2, 16], [4, 32], [64, 128]]
+
+fn Picture.put_dot(edit self, at: Point, ink: Rgb) {
+  if not @room.is_open(at.cell()) { return }
+  edit mark = @marks[@room.index(at.cell())]
+  mark.dots |= braille_bits[at.y / dot % 4][at.x / dot % 2]
+  mark.ink = ink
+}
+
+fn Picture.put_glyph(edit self, cell: Cell, glyph: Char, ink: Rgb) {
+  edit mark = @marks[@room.index(cell)]
+  mark = Mark { glyph, ink, paper: mark.paper }
+}
+
+fn Picture.draw_stems(edit self, plant: Plant) {
+  nodes = plant.vine.nodes
+  for node in nodes {
+    ink = palette.young_stem.toward(palette.old_stem, plant.tick - node.born, 5 * day)
+    from = nodes[node.parent].at
+    @put_dot(Point { x: (from.x + node.at.x) / 2, y: (from.y + node.at.y) / 2 }, ink)
+    @put_dot(node.at, ink)
+  }
+}
+
+fn Picture.draw_leaves(edit self, plant: Plant) {
+  for node in plant.vine.nodes {
+    leaf = node.leaf else continue
+    cell = leaf_cell(@room, node, leaf)
+    age = plant.tick - leaf.born
+    grown = palette.shaded_leaf.toward(palette.bright_leaf, leaf.light, 600)
+    glyph = if age < day / 4 { '•' } else if cell.row > node.at.cell().row { '♥' } else { '♠' }
+    @put_glyph(cell, glyph, palette.young_leaf.toward(grown, age, 2 * day))
+  }
+}
+
+// A leaf stands out to one side of its stem, in the next cell, unless a shelf is there.
+fn leaf_cell(room: Room, node: Node, leaf: Leaf) -> Cell {
+  side = if (leaf.born / 3 + node.born / 7) % 2 == 0 { 90 * degree } else { -90 * degree }
+  for turn in [side, -side] {
+    out = toward(node.heading + turn, 1000)
+    (columns, rows) = if out.x.abs() > 600 { (out.x.sign(), 0) } else { (0, out.y.sign()) }
+    beside = node.at.cell().moved(columns, rows)
+    if room.is_open(beside) { return beside }
+  }
+
+  node.at.cell()
+}
+
+// Everything is a little dimmer and bluer at night.
+fn Picture.to_frame(self, daylight: Int) -> tui.Frame {
+  var frame = tui.Frame.new((@room.columns, @room.rows))
+  for index, mark in @marks {
+    glyph = if mark.dots == 0 {
+      mark.glyph
+    } else {
+      Char.of(0x2800 + u32(mark.dots)) else panic("it's braille")
+    }
+
+    style = tui.Style {
+      color: mark.ink.toward(palette.night_sky, 300 - daylight, 1000).color(),
+      background: mark.paper.toward(palette.night_wall, 300 - daylight, 1000).color(),
+    }
+
+    frame.put(index % @room.columns, index / @room.columns, "{glyph}", style)
+  }
+
+  frame
+}
