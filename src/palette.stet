@@ -22,6 +22,7 @@ pub const grain = rgb(0x9c6d42)
 pub const clay = rgb(0xc0653f)
 pub const bamboo = rgb(0xd0b070)
 pub const books = [rgb(0x9c4a4a), rgb(0x4f6f9c), rgb(0xb8a070), rgb(0x6f5a8c), rgb(0x4a8080)]
+pub const tendril = rgb(0xe8ffb8)
 pub const young_stem = rgb(0xa8e06a)
 pub const old_stem = rgb(0x8a9450)
 pub const young_leaf = rgb(0xb4f078)

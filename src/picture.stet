@@ -5,8 +5,9 @@ import ./geometry { Cell, Point, degree, dot, toward }
 import ./light { Canopy }
 import ./palette { Rgb }
 import ./plant { Plant }
-import ./room { Room }
+import ./room { Room, Stake }
 import ./ticks { day }
+import ./tip
 import ./vine { Leaf, Node }
 
 // One character of the picture. If it has `dots`, they're drawn in place of its glyph.
@@ -16,7 +17,9 @@ type Picture { room: read Room, marks: List<Mark> }
 
 pub fn draw(plant: Plant) -> tui.Frame {
   var picture = backdrop(plant)
+  for stake in plant.stakes { picture.draw_stake(stake, palette.bamboo) }
   picture.draw_stems(plant)
+  picture.draw_tendrils(plant)
   picture.draw_leaves(plant)
   picture.to_frame(plant.daylight())
 }
@@ -89,13 +92,32 @@ fn Picture.put_glyph(edit self, cell: Cell, glyph: Char, ink: Rgb) {
   mark = Mark { glyph, ink, paper: mark.paper }
 }
 
+fn Picture.draw_stake(edit self, stake: Stake, ink: Rgb) {
+  for up in 0..stake.height { @put_glyph(stake.foot.moved(0, -up), '┃', ink) }
+}
+
 fn Picture.draw_stems(edit self, plant: Plant) {
   nodes = plant.vine.nodes
   for node in nodes {
     ink = palette.young_stem.toward(palette.old_stem, plant.tick - node.born, 5 * day)
     from = nodes[node.parent].at
-    @put_dot(Point { x: (from.x + node.at.x) / 2, y: (from.y + node.at.y) / 2 }, ink)
-    @put_dot(node.at, ink)
+    for at in [Point { x: (from.x + node.at.x) / 2, y: (from.y + node.at.y) / 2 }, node.at] {
+      // A stem passes in front of a stake on its way right, and behind it on its way left.
+      is_hidden = node.at.x < from.x and plant.stakes.any(stake => stake.covers(at.cell()))
+      if not is_hidden { @put_dot(at, ink) }
+    }
+  }
+}
+
+fn Picture.draw_tendrils(edit self, plant: Plant) {
+  for growing in plant.tips {
+    from = plant.vine.nodes[growing.node].at
+    if growing.grip is not :searching { continue }
+    for dots in 1..=tip.tendril_reach {
+      at = from.plus(toward(growing.sweep(plant.tick), dots * dot))
+      if not @room.is_open(at.cell()) { break }
+      @put_dot(at, palette.tendril)
+    }
   }
 }
 

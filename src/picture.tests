@@ -1,9 +1,9 @@
 import ./helpers { grown }
 import ./ticks { hour, week }
 
-test "a new cutting is drawn with its shelf and window" {
+test "a new cutting is drawn with its tendril, shelf and window" {
   drawing = "  +--+\n  |::|\n@ +--+\n=#U"
-  expect draw(grown(drawing, 1, 0)).text() == "  ┌──┐\n  │  │\n⠸•└──┘\n═▉U"
+  expect draw(grown(drawing, 1, 0)).text() == "  ┌──┐\n  │  │\n⠸•⠉──┘\n═▉U"
 }
 
 test "the sun shows by day" {

@@ -2,7 +2,8 @@
 // random number that its seed doesn't fix, so the same plant always has the same future.
 import random
 import ./light { Canopy }
-import ./room { Room }
+import ./room { Room, Stake }
+import ./sag { sag }
 import ./ticks { day, hour }
 import ./tip { Tip, promise }
 import ./vine { Leaf, Vine, leaf_cost, stem_cost }
@@ -22,12 +23,14 @@ pub type Plant {
   pub readonly tick: Int,
   pub readonly vine: Vine,
   pub readonly tips: List<Tip>,
+  pub readonly stakes: List<Stake>,
   next_tip_id: Int,
 }
 
 pub fn Plant.new(take room: Room, seed: Int, tick: Int) -> Plant {
   tips: List<Tip> = [Tip { id: 0, node: 1, last_grew: tick }]
-  Plant { seed, planted: tick, tick, vine: Vine.new(room, tick), tips, next_tip_id: 1 }
+  stakes = room.stakes
+  Plant { seed, planted: tick, tick, vine: Vine.new(room, tick), tips, stakes, next_tip_id: 1 }
 }
 
 pub fn Plant.daylight(self) -> vine.Light { light.daylight(@seed, @tick) }
@@ -37,8 +40,10 @@ pub fn Plant.live_one_tick(edit self) {
   is_on_the_hour = @tick % hour == 0
   if is_on_the_hour and @daylight() > 0 { light.shine_on(edit @vine, @tick) }
   @vine.gather(@daylight())
+  for edit tip in @tips { tip.search(edit @vine, @stakes, @tick) }
   if @tick % 3 == 0 { @feed_tips() }
   if is_on_the_hour { @wake_a_bud() }
+  sag(edit @vine, @stakes)
 }
 
 // The most promising tip may empty the store. Each of the others has to leave more in it than the
@@ -59,9 +64,9 @@ fn Plant.feed_tips(edit self) {
 
 fn Plant.grow_tip(edit self, rank: Size, canopy: Canopy) {
   edit tip = @tips[rank]
-  heading = tip.steer(@vine, canopy) else return
+  heading = tip.steer(@vine, @stakes, canopy) else return
   if not @vine.extend(tip.node, heading, @tick) { panic("the way was open and paid for") }
-  tip = Tip { ..tip, node: @vine.nodes.size - 1, last_grew: @tick, length: tip.length + 1 }
+  tip.advance(edit @vine, @stakes, @tick)
   if tip.length % nodes_per_leaf == 0 { grow_leaf(edit @vine, canopy, tip.node, @tick) }
 }
 

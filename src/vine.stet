@@ -112,6 +112,20 @@ pub fn Vine.new(take room: Room, tick: Int) -> Vine {
 
 pub fn Vine.leaf_count(self) -> Size { @nodes.count(node => node.leaf is not none) }
 
+// A node and all that grows from it, with parents before their children.
+pub fn Vine.branch(self, first: Size) -> List<Size> {
+  var is_member = List.filled(@nodes.size, false), members: List<Size> = [first]
+  is_member[first] = true
+  for index in first + 1..@nodes.size {
+    if is_member[@nodes[index].parent] {
+      is_member[index] = true
+      members.push(index)
+    }
+  }
+
+  members
+}
+
 // What the leaves make in one tick of this much daylight.
 pub fn Vine.harvest(self, daylight: Light) -> Int {
   claim if daylight == 0 or @leaf_count() == 0 { result == 0 }
@@ -179,4 +193,37 @@ pub fn Vine.set_light(edit self, index: Size, light: Light) {
   require index < @nodes.size
 
   if @nodes[index].leaf is some(leaf) { @nodes[index].leaf = Leaf { ..leaf, light } }
+}
+
+pub fn Vine.set_hold(edit self, index: Size, hold: Point?) {
+  require index < @nodes.size
+
+  @nodes[index].hold = hold
+}
+
+// Where a node would be after its stem has bent.
+pub data Pose { at: Point, heading: Int }
+
+// Moves each node to its pose. Returns false, and moves nothing, if that would uproot the vine,
+// tear a stem or put one through a shelf.
+pub fn Vine.bend(edit self, poses: [Pose]) -> Bool {
+  require poses.size == @nodes.size
+  claim if result {
+    every index, node in @nodes { node.at == poses[index].at }
+  } else {
+    self == old self
+  }
+
+  if poses[0].at != @nodes[0].at { return false }
+  for index in 1..@nodes.size {
+    parent = @nodes[index].parent
+    has_moved = poses[index].at != @nodes[index].at or poses[parent].at != @nodes[parent].at
+    if has_moved and not can_join(@room, poses[parent].at, poses[index].at) { return false }
+  }
+
+  for index, edit node in @nodes {
+    (node.at, node.heading) = (poses[index].at, poses[index].heading)
+  }
+
+  true
 }
