@@ -4,18 +4,15 @@ import random
 import ./light { Canopy }
 import ./room { Room, Stake }
 import ./sag { sag }
-import ./ticks { day, hour }
+import ./ticks { hour }
 import ./tip { Tip, promise }
 import ./vine { Leaf, Vine, leaf_cost, stem_cost }
 import ./geometry
 
 // The least time that a tip takes to grow a node.
-const growing_time = 9
+const growing_time = 15
 
-// A tip that hasn't grown for this long stops for good.
-const patience = 2 * day
-
-const nodes_per_leaf = 4
+const nodes_per_leaf = 3
 
 pub type Plant {
   pub readonly seed: Int,
@@ -28,7 +25,7 @@ pub type Plant {
 }
 
 pub fn Plant.new(take room: Room, seed: Int, tick: Int) -> Plant {
-  tips: List<Tip> = [Tip { id: 0, node: 1, last_grew: tick }]
+  tips: List<Tip> = [Tip { id: 0, node: 1, last_grew: tick, length: 1 }]
   stakes = room.stakes
   Plant { seed, planted: tick, tick, vine: Vine.new(room, tick), tips, stakes, next_tip_id: 1 }
 }
@@ -48,17 +45,15 @@ pub fn Plant.live_one_tick(edit self) {
 
 // The most promising tip may empty the store. Each of the others has to leave more in it than the
 // one before, so they only grow in good times.
-fn reserve(rank: Int) -> Int { rank * (stem_cost + leaf_cost) }
+fn Plant.can_spare(self, rank: Int) -> Bool { @vine.stored >= (rank + 1) * (stem_cost + leaf_cost) }
 
 fn Plant.feed_tips(edit self) {
-  @tips.retain(tip => @tick - tip.last_grew < patience)
   canopy = Canopy.new(@vine)
+  @tips.retain(tip => not tip.is_spent(@vine, canopy, @tick))
   @tips.sort_by(tip => -promise(@vine, canopy, tip.node))
   for rank in 0..@tips.size {
     is_rested = @tick - @tips[rank].last_grew >= growing_time
-    if is_rested and @vine.stored >= stem_cost + leaf_cost + reserve(rank) {
-      @grow_tip(rank, canopy)
-    }
+    if is_rested and @can_spare(rank) { @grow_tip(rank, canopy) }
   }
 }
 
@@ -77,27 +72,15 @@ fn grow_leaf(edit vine: Vine, canopy: Canopy, node: Size, tick: Int) {
 
 // Starts a side shoot, if there's energy left over when all of the tips have had theirs.
 fn Plant.wake_a_bud(edit self) {
-  if @tips.size >= 1 + @vine.leaf_count().isqrt() / 2 { return }
-  if @vine.stored < stem_cost + leaf_cost + reserve(@tips.size) { return }
-
+  if @tips.size >= 1 + @vine.leaf_count().isqrt() / 2 or not @can_spare(@tips.size) { return }
   var dice = random.stream(@seed + 1, @tick)
-  buds = List
-    .filled_by(6, _ => dice.below(@vine.nodes.size))
-    .filter(node => not @tips.any(tip => tip.node == node))
+  buds = List.filled_by(5, _ => dice.below(@vine.nodes.size))
   canopy = Canopy.new(@vine)
-  node = buds.max_by(bud => promise(@vine, canopy, bud)) else return
-  @sprout(node)
+  @sprout(buds.max_by(bud => promise(@vine, canopy, bud)) else panic("there are five"))
 }
 
-// A new shoot leaves its stem at an angle, to whichever side has room.
 fn Plant.sprout(edit self, node: Size) {
-  bud = Tip { id: @next_tip_id, node, last_grew: @tick }
-  for turn in [60, -60, 120, -120, 0, 180] {
-    heading = @vine.nodes[node].heading + turn * geometry.degree * bud.hand()
-    if @vine.extend(node, heading.floor_mod(geometry.full_turn), @tick) {
-      @tips.push(Tip { ..bud, node: @vine.nodes.size - 1 })
-      @next_tip_id += 1
-      return
-    }
-  }
+  if @tips.any(tip => tip.node == node) { return }
+  @tips.push(Tip { id: @next_tip_id, node, last_grew: @tick })
+  @next_tip_id += 1
 }

@@ -27,6 +27,6 @@ test "when there's only enough for one tip, the one in the better light gets it"
   for parent in 1..16 { expect plant.vine.extend(parent, geometry.right, 0) }
   expect plant.vine.extend(1, geometry.left, 0) and plant.vine.stored == 8000
   plant.tips = [Tip { id: 0, node: 17, last_grew: 0 }, Tip { id: 1, node: 16, last_grew: 0 }]
-  live(edit plant, 9)
+  live(edit plant, growing_time)
   expect plant.tips.map(tip => (tip.id, tip.length)) == [(1, 1), (0, 0)]
 }

@@ -3,6 +3,7 @@ import ./geometry { Cell, Point, degree, dot, full_turn, sine, toward }
 import ./light { Canopy }
 import ./room { Room, Stake }
 import ./support { Supports }
+import ./ticks
 import ./vine { Vine }
 
 // How many dots long a tip's tendril is.
@@ -15,6 +16,12 @@ pub const sweep_per_tick = 15 * degree
 // clear, before it feels for something new.
 const longest_grip = 26
 const nodes_to_get_clear = 3
+
+// A tip stops for good if it has gone unfed for this long, has grown this many nodes, or has this
+// many around it.
+const patience = 2 * ticks.day
+const longest_shoot = 110
+const thicket = 17
 
 pub type Grip =
   | searching
@@ -45,6 +52,12 @@ pub fn Tip.sweep(self, tick: Int) -> Int { @id * 137 * degree + @hand() * tick *
 pub fn promise(vine: Vine, canopy: Canopy, node: Size) -> Int {
   cell = vine.nodes[node].at.cell()
   light.glow(vine.room, cell) * 8 / (8 + canopy.nodes_around(vine.room, cell))
+}
+
+pub fn Tip.is_spent(self, vine: Vine, canopy: Canopy, tick: Int) -> Bool {
+  tick - @last_grew >= patience
+    or @length >= longest_shoot
+    or canopy.nodes_around(vine.room, vine.nodes[@node].at.cell()) >= thicket
 }
 
 // Sweeps the tendril on, and catches hold of whatever it touches.
@@ -109,6 +122,12 @@ fn Tip.next_grip(self, supports: Supports, at: Point) -> Grip? {
 // Returns the heading of the tip's next piece of stem, or none if it's boxed in.
 pub fn Tip.steer(self, vine: Vine, stakes: [Stake], canopy: Canopy) -> Int? {
   node = vine.nodes[@node]
+
+  // A bud leaves its stem at an angle.
+  if @length == 0 {
+    return @nearest_open_heading(vine, toward(node.heading + @hand() * 70 * degree, 100))
+  }
+
   meander = sine(@length * 33 * degree + @id * 137 * degree, 20 * degree)
   wander = toward(node.heading + meander, 100)
     .plus(toward_light(vine.room, node.at).with_length(24))

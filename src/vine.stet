@@ -15,6 +15,9 @@ pub const starting_energy = 40_000
 // The most energy that a leaf can hold.
 pub const leaf_capacity = 20_000
 
+// However many leaves there are, they gather less than this in a tick.
+const pot_limit = 900
+
 // A share of full sunlight, in thousandths.
 pub type Light = Int where 0 <= it <= 1000
 
@@ -137,15 +140,15 @@ fn Node.light(self) -> Int {
   if @leaf is some(leaf) { leaf.light } else { 0 }
 }
 
-// Stores what the leaves make in one tick, as far as they have room. Keeping the stems alive takes
-// a share, but never all of it, so that a leggy vine can still recover.
+// Stores what the leaves make in one tick, as far as they have room. The more they make, the more
+// the pot's water holds them back, which keeps a grown vine from swamping the room.
 pub fn Vine.gather(edit self, daylight: Light) {
   claim @nodes == old @nodes and @room == old @room
   claim @stored <= old @stored + @harvest(daylight)
   claim @stored <= @leaf_count() * leaf_capacity
 
   made = @harvest(daylight)
-  kept = max(made - @nodes.size * 2, made / 10)
+  kept = made * pot_limit / (made + pot_limit)
   @stored = min(@stored + kept, @leaf_count() * leaf_capacity)
 }
 
