@@ -24,9 +24,11 @@ pub const bamboo = rgb(0xd0b070)
 pub const books = [rgb(0x9c4a4a), rgb(0x4f6f9c), rgb(0xb8a070), rgb(0x6f5a8c), rgb(0x4a8080)]
 pub const tendril = rgb(0xe8ffb8)
 pub const young_stem = rgb(0xa8e06a)
-pub const old_stem = rgb(0x8a9450)
+pub const grown_stem = rgb(0x74a050)
+pub const old_wood = rgb(0x80704a)
 pub const young_leaf = rgb(0xb4f078)
 pub const bright_leaf = rgb(0x5fd65a)
+pub const dying_leaf = rgb(0xd8b040)
 pub const shaded_leaf = rgb(0x2a8a48)
 
 // Returns the color that's `part / whole` of the way to another, and stops at either end.

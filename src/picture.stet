@@ -1,6 +1,7 @@
 // Draws the room and the plant. Stems are braille dots, and everything else takes a whole
 // character.
 import extra/tui
+import ./aging
 import ./geometry { Cell, Point, degree, dot, toward }
 import ./light { Canopy }
 import ./palette { Rgb }
@@ -99,7 +100,10 @@ fn Picture.draw_stake(edit self, stake: Stake, ink: Rgb) {
 fn Picture.draw_stems(edit self, plant: Plant) {
   nodes = plant.vine.nodes
   for node in nodes {
-    ink = palette.young_stem.toward(palette.old_stem, plant.tick - node.born, 5 * day)
+    age = plant.tick - node.born
+    ink = palette.young_stem
+      .toward(palette.grown_stem, age, 3 * day)
+      .toward(palette.old_wood, age - 7 * day, 14 * day)
     from = nodes[node.parent].at
     for at in [Point { x: (from.x + node.at.x) / 2, y: (from.y + node.at.y) / 2 }, node.at] {
       // A stem passes in front of a stake on its way right, and behind it on its way left.
@@ -124,25 +128,25 @@ fn Picture.draw_tendrils(edit self, plant: Plant) {
 fn Picture.draw_leaves(edit self, plant: Plant) {
   for node in plant.vine.nodes {
     leaf = node.leaf else continue
-    cell = leaf_cell(@room, node, leaf)
+    at = blade(@room, node, leaf)
     age = plant.tick - leaf.born
     grown = palette.shaded_leaf.toward(palette.bright_leaf, leaf.light, 600)
-    glyph = if age < day / 4 { '•' } else if cell.row > node.at.cell().row { '♥' } else { '♠' }
-    @put_glyph(cell, glyph, palette.young_leaf.toward(grown, age, 2 * day))
+    glyph = if age < day / 4 { '•' } else if at.y > node.at.y + dot { '♥' } else { '♠' }
+    green = palette.young_leaf.toward(grown, age, 2 * day)
+    @put_glyph(
+      at.cell(),
+      glyph,
+      palette.dying_leaf.toward(green, aging.time_left(leaf, plant.tick), day),
+    )
   }
 }
 
-// A leaf stands out to one side of its stem, in the next cell, unless a shelf is there.
-fn leaf_cell(room: Room, node: Node, leaf: Leaf) -> Cell {
+// Where a leaf is drawn. Its stalk is on one side of the stem or the other, unless a shelf is
+// there.
+fn blade(room: Room, node: Node, leaf: Leaf) -> Point {
   side = if (leaf.born / 3 + node.born / 7) % 2 == 0 { 90 * degree } else { -90 * degree }
-  for turn in [side, -side] {
-    out = toward(node.heading + turn, 1000)
-    (columns, rows) = if out.x.abs() > 600 { (out.x.sign(), 0) } else { (0, out.y.sign()) }
-    beside = node.at.cell().moved(columns, rows)
-    if room.is_open(beside) { return beside }
-  }
-
-  node.at.cell()
+  choices = [side, -side].map(turn => node.at.plus(toward(node.heading + turn, 5 * dot / 2)))
+  choices.first_where(at => room.is_open(at.cell())) else node.at
 }
 
 // Everything is a little dimmer and bluer at night.

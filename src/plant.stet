@@ -1,6 +1,7 @@
 // The whole living plant, and what it does in each tick. Nothing here reads a clock or draws a
 // random number that its seed doesn't fix, so the same plant always has the same future.
 import random
+import ./aging
 import ./light { Canopy }
 import ./room { Room, Stake }
 import ./sag { sag }
@@ -35,11 +36,16 @@ pub fn Plant.daylight(self) -> vine.Light { light.daylight(@seed, @tick) }
 pub fn Plant.live_one_tick(edit self) {
   @tick += 1
   is_on_the_hour = @tick % hour == 0
-  if is_on_the_hour and @daylight() > 0 { light.shine_on(edit @vine, @tick) }
+  if is_on_the_hour {
+    aging.shed_old_leaves(edit @vine, @tick)
+    aging.die_back(edit @vine, edit @tips)
+    if @daylight() > 0 { light.shine_on(edit @vine, @tick) }
+  }
+
   @vine.gather(@daylight())
   for edit tip in @tips { tip.search(edit @vine, @stakes, @tick) }
   if @tick % 3 == 0 { @feed_tips() }
-  if is_on_the_hour { @wake_a_bud() }
+  if is_on_the_hour { @spend_surplus() }
   sag(edit @vine, @stakes)
 }
 
@@ -70,13 +76,39 @@ fn grow_leaf(edit vine: Vine, canopy: Canopy, node: Size, tick: Int) {
   if not vine.unfurl(node, Leaf { born: tick, light: expected }) { panic("the leaf was paid for") }
 }
 
-// Starts a side shoot, if there's energy left over when all of the tips have had theirs.
-fn Plant.wake_a_bud(edit self) {
-  if @tips.size >= 1 + @vine.leaf_count().isqrt() / 2 or not @can_spare(@tips.size) { return }
+fn Plant.spend_surplus(edit self) {
   var dice = random.stream(@seed + 1, @tick)
-  buds = List.filled_by(5, _ => dice.below(@vine.nodes.size))
   canopy = Canopy.new(@vine)
-  @sprout(buds.max_by(bud => promise(@vine, canopy, bud)) else panic("there are five"))
+  @renew_a_leaf(canopy, edit dice)
+  @wake_a_bud(canopy, edit dice)
+}
+
+// A stem that still leads to a tip grows new leaves where it has become bare.
+fn Plant.renew_a_leaf(edit self, canopy: Canopy, edit dice: random.Rng) {
+  if not @can_spare(1) { return }
+  var node = dice.choice(@tips)?.node else return
+  var bare = List<Size>()
+  while node > 0 {
+    node = @vine.nodes[node].parent
+    has_space = canopy.leaves_around(@vine.room, @vine.nodes[node].at.cell()) <= 1
+    if has_space and @vine.nodes[node].leaf is none { bare.push(node) }
+  }
+
+  grow_leaf(edit @vine, canopy, dice.choice(bare) else return, @tick)
+}
+
+// Starts a side shoot, if there's energy left over when all of the tips have had theirs.
+fn Plant.wake_a_bud(edit self, canopy: Canopy, edit dice: random.Rng) {
+  if @tips.size >= 1 + @vine.leaf_count().isqrt() / 2 or not @can_spare(@tips.size) { return }
+  buds = List.filled_by(5, _ => dice.below(@vine.nodes.size))
+  @sprout(
+    buds.max_by(bud => promise(@vine, canopy, bud) / @woodiness(bud)) else panic("there are five")
+  )
+}
+
+// Old wood is slow to bud, so that whole branches die back in their turn.
+fn Plant.woodiness(self, node: Size) -> Int {
+  if @tick - @vine.nodes[node].born > 10 * ticks.day { 3 } else { 1 }
 }
 
 fn Plant.sprout(edit self, node: Size) {

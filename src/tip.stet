@@ -17,10 +17,13 @@ pub const sweep_per_tick = 15 * degree
 const longest_grip = 26
 const nodes_to_get_clear = 3
 
-// A tip stops for good if it has gone unfed for this long, has grown this many nodes, or has this
-// many around it.
+// A tip that has found nothing in this many nodes stops reaching, and trails downward.
+const longest_search = 16
+
+// A tip stops for good if it has gone unfed for this long, has found nothing in this many nodes, or
+// has this many around it.
 const patience = 2 * ticks.day
-const longest_shoot = 110
+const longest_trail = 30
 const thicket = 17
 
 pub type Grip =
@@ -51,18 +54,30 @@ pub fn Tip.sweep(self, tick: Int) -> Int { @id * 137 * degree + @hand() * tick *
 // How good a place the tip is in, which decides whether the plant spends energy on it.
 pub fn promise(vine: Vine, canopy: Canopy, node: Size) -> Int {
   cell = vine.nodes[node].at.cell()
-  light.glow(vine.room, cell) * 8 / (8 + canopy.nodes_around(vine.room, cell))
+  space = 8000 / (8 + canopy.nodes_around(vine.room, cell))
+  light.glow(vine.room, cell) * space * min(sap_left(vine, node), 40)
+}
+
+// How many more nodes the sap can rise. That's enough to get to the window by a roundabout way.
+fn sap_left(vine: Vine, node: Size) -> Int {
+  to_window = vine.room.square(vine.room.root).distance else panic("light reaches the root")
+  40 + 2 * to_window - vine.nodes[node].depth
+}
+
+fn Tip.loose_length(self) -> Int {
+  if @grip is :searching { @length - @grip_since } else { 0 }
 }
 
 pub fn Tip.is_spent(self, vine: Vine, canopy: Canopy, tick: Int) -> Bool {
   tick - @last_grew >= patience
-    or @length >= longest_shoot
+    or @loose_length() >= longest_trail
+    or sap_left(vine, @node) <= 0
     or canopy.nodes_around(vine.room, vine.nodes[@node].at.cell()) >= thicket
 }
 
 // Sweeps the tendril on, and catches hold of whatever it touches.
 pub fn Tip.search(edit self, edit vine: Vine, stakes: [Stake], tick: Int) {
-  if @grip is not :searching or @length - @grip_since < nodes_to_get_clear { return }
+  if @loose_length() < nodes_to_get_clear { return }
   supports = Supports { room: vine.room, stakes }
   node = vine.nodes[@node]
   caught = supports.feel(node.at, @sweep(tick), tendril_reach) else return
@@ -134,6 +149,7 @@ pub fn Tip.steer(self, vine: Vine, stakes: [Stake], canopy: Canopy) -> Int? {
     .plus(toward(geometry.up, 12))
     .plus(toward_space(vine.room, canopy, node.at.plus(toward(node.heading, 6 * dot))))
   wish = match @grip {
+    :searching if @loose_length() > longest_search => wander.plus(toward(geometry.down, 80))
     :searching => wander
     :creeping => wander.plus(toward_support(Supports { room: vine.room, stakes }, node.at))
     :twining(rail, way) => @around_rail(node.at, rail, way)

@@ -15,8 +15,11 @@ pub const starting_energy = 40_000
 // The most energy that a leaf can hold.
 pub const leaf_capacity = 20_000
 
-// However many leaves there are, they gather less than this in a tick.
-const pot_limit = 900
+// However many leaves there are, they gather less than this in a tick. The limit falls as the vine
+// nears the number of nodes at which it's pot-bound, but never to nothing.
+const pot_limit = 1100
+const pot_bound_limit = 60
+const pot_bound_size = 1100
 
 // A share of full sunlight, in thousandths.
 pub type Light = Int where 0 <= it <= 1000
@@ -31,6 +34,8 @@ pub data Node {
   at: Point,
   heading: Int,
   born: Int,
+  // How many pieces of stem there are between it and the root.
+  depth: Int,
   hold: Point? = none,
   leaf: Leaf? = none,
 }
@@ -104,10 +109,11 @@ pub fn Vine.new(take room: Room, tick: Int) -> Vine {
     at: room.root.center(),
     heading: up,
     born: tick,
+    depth: 0,
     leaf: Leaf { born: tick, light: 0 },
   }
 
-  shoot = Node { ..root, at: Point { x: root.at.x, y: root.at.y - stem_length } }
+  shoot = Node { ..root, at: Point { x: root.at.x, y: root.at.y - stem_length }, depth: 1 }
   prove root.at.cell() == room.root and shoot.at.cell() == room.root
   prove can_join(room, root.at, shoot.at)
   Vine { room, nodes: [root, shoot], stored: starting_energy }
@@ -148,7 +154,8 @@ pub fn Vine.gather(edit self, daylight: Light) {
   claim @stored <= @leaf_count() * leaf_capacity
 
   made = @harvest(daylight)
-  kept = made * pot_limit / (made + pot_limit)
+  limit = max(pot_limit * (pot_bound_size - @nodes.size) / pot_bound_size, pot_bound_limit)
+  kept = made * limit / (made + limit)
   @stored = min(@stored + kept, @leaf_count() * leaf_capacity)
 }
 
@@ -165,7 +172,8 @@ pub fn Vine.extend(edit self, parent: Size, heading: Int, tick: Int) -> Bool {
 
   if @stored < stem_cost or not @has_room(parent, heading) { return false }
   @stored -= stem_cost
-  @nodes.push(Node { parent, at: @nodes[parent].ahead(heading), heading, born: tick })
+  (at, depth) = (@nodes[parent].ahead(heading), @nodes[parent].depth + 1)
+  @nodes.push(Node { parent, at, heading, born: tick, depth })
   true
 }
 
@@ -229,4 +237,30 @@ pub fn Vine.bend(edit self, poses: [Pose]) -> Bool {
   }
 
   true
+}
+
+// Lets a leaf fall, unless it's one of the last two, without which the vine could starve.
+pub fn Vine.shed(edit self, index: Size) {
+  require index < @nodes.size
+
+  if @leaf_count() > 2 { @nodes[index].leaf = none }
+}
+
+// Takes away a node, and moves those after it up by one. Returns false, and changes nothing, unless
+// it's the bare end of a stem.
+pub fn Vine.wither(edit self, gone: Size) -> Bool {
+  require 0 < gone < @nodes.size
+  claim result == old (@nodes[gone].leaf is none and not @nodes.any(node => node.parent == gone))
+  claim if not result { self == old self }
+  claim @leaf_count() == old @leaf_count()
+
+  if @nodes[gone].leaf is not none or @nodes.any(node => node.parent == gone) { return false }
+  _ = @nodes.remove(gone)
+  for edit node in @nodes { node.parent = renumbered(node.parent, gone) }
+  true
+}
+
+// Where a node is in the list after another has withered.
+pub fn renumbered(index: Size, gone: Size) -> Size {
+  if index > gone { index - 1 } else { index }
 }

@@ -36,7 +36,7 @@ test "leaves gather by their light, nothing at night, and no more than they can 
   vine.gather(0)
   expect vine.stored == 38_000
   vine.gather(1000)
-  expect vine.stored == 38_000 + 225
+  expect vine.stored == 38_000 + 235
   for _ in 0..100 { vine.gather(1000) }
   expect vine.stored == 40_000
 }

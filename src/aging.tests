@@ -1,0 +1,37 @@
+import ./geometry { down, right }
+import ./helpers { grown, live }
+import ./ticks { week }
+import ./room
+
+test "a shaded leaf falls before a sunny one" {
+  expect time_left(Leaf { born: 0, light: 50 }, 12 * day) < 0
+  expect time_left(Leaf { born: 0, light: 800 }, 12 * day) > 0
+}
+
+test "the last two leaves never fall" {
+  var vine = Vine.new(room.parse("@  :"), 0)
+  expect vine.extend(1, right, 0) and vine.unfurl(2, Leaf { born: 0, light: 0 })
+  shed_old_leaves(edit vine, 100 * day)
+  expect vine.nodes.map(node => node.leaf is not none) == [false, true, true]
+}
+
+test "a bare stem dies back to its fork, and the tip on the other branch keeps its place" {
+  var vine = Vine.new(room.parse("@     :\n \n "), 0)
+  expect vine.extend(1, right, 0) and vine.extend(2, down, 0) and vine.extend(3, down, 0)
+  expect vine.extend(2, right, 0) and vine.extend(5, right, 0)
+  expect not vine.wither(each(1, 2, 3, 5))
+  kept = [0, 1, 2, 5, 6].map(index => vine.nodes[index].at)
+  var tips: List<Tip> = [Tip { id: 0, node: 6, last_grew: 0 }]
+  for _ in 0..5 { die_back(edit vine, edit tips) }
+  expect vine.nodes.map(node => node.at) == kept and tips[0].node == 4
+  expect vine.nodes.map(node => node.parent) == [0, 0, 1, 2, 3]
+}
+
+test "after months, the vine is still growing, and hasn't swamped the room" {
+  var plant = grown(room.study, each(1, 2), 4 * week)
+  for _ in 0..8 {
+    live(edit plant, week)
+    expect 400 <= plant.vine.nodes.size <= 1200 and plant.vine.leaf_count() >= 100
+    expect plant.vine.nodes.count(node => plant.tick - node.born < week) >= 100
+  }
+}
