@@ -227,6 +227,10 @@ pub fn Vine.bend(edit self, poses: [Pose]) -> Bool {
 
   if poses[0].at != @nodes[0].at { return false }
   for index in 1..@nodes.size {
+    invariant every done in 1..index {
+      can_join(@room, poses[@nodes[done].parent].at, poses[done].at)
+    }
+
     parent = @nodes[index].parent
     has_moved = poses[index].at != @nodes[index].at or poses[parent].at != @nodes[parent].at
     if has_moved and not can_join(@room, poses[parent].at, poses[index].at) { return false }
