@@ -5,10 +5,11 @@ import ./aging
 import ./light { Canopy }
 import ./room { Room, Stake }
 import ./sag { sag }
+import ./support { Supports }
 import ./ticks { hour }
 import ./tip { Tip, promise }
 import ./vine { Leaf, Vine, leaf_cost, stem_cost }
-import ./geometry
+import ./geometry { Cell }
 
 // The least time that a tip takes to grow a node.
 const growing_time = 15
@@ -115,4 +116,34 @@ fn Plant.sprout(edit self, node: Size) {
   if @tips.any(tip => tip.node == node) { return }
   @tips.push(Tip { id: @next_tip_id, node, last_grew: @tick })
   @next_tip_id += 1
+}
+
+// Ends a tip's growth, and wakes two buds behind it. A bud that hasn't grown yet is just rubbed
+// out, so the owner can stop a shoot altogether.
+pub fn Plant.pinch(edit self, id: Int) {
+  claim @vine == old @vine
+
+  pinched = @tips.remove(@tips.find_where(tip => tip.id == id) else return)
+  if pinched.length == 0 { return }
+  var node = pinched.node
+  for back in 1..=4 {
+    node = @vine.nodes[node].parent
+    if back == 1 or back == 4 { @sprout(node) }
+  }
+}
+
+// Lets go of a stake with its foot in this cell. Nothing happens if it doesn't fit there. Stems
+// lose their hold on where it was, and take hold if they touch it where it lands.
+pub fn Plant.move_stake(edit self, index: Size, foot: Cell) {
+  stake = @stakes.get(index) else return
+  @stakes[index] = @vine.room.landing(Stake { ..stake, foot }) else return
+  for at in 0..@vine.nodes.size {
+    (supports, node) = (Supports { room: @vine.room, stakes: @stakes }, @vine.nodes[at])
+    if node.hold is some(point) and supports.at(point.cell()) is not none { continue }
+    @vine.set_hold(at, supports.nearest(node.at, 1))
+  }
+
+  for edit tip in @tips {
+    tip.check_grip(Supports { room: @vine.room, stakes: @stakes })
+  }
 }

@@ -30,3 +30,49 @@ test "when there's only enough for one tip, the one in the better light gets it"
   live(edit plant, growing_time)
   expect plant.tips.map(tip => (tip.id, tip.length)) == [(1, 1), (0, 0)]
 }
+
+test "pinching a tip stops it, and two shoots grow from behind it" {
+  var plant = grown(gallery(" ", ":"), 1, ticks.day)
+  plant.tips.retain(tip => tip.id == 0)
+  (end, depth) =
+    (plant.vine.nodes[plant.tips[0].node].at, plant.vine.nodes[plant.tips[0].node].depth)
+  plant.pinch(0)
+  expect plant.tips.map(tip => plant.vine.nodes[tip.node].depth) == [depth - 1, depth - 4]
+  buds = plant.tips.map(tip => tip.id)
+  live(edit plant, ticks.day)
+  expect plant.tips.count(tip => buds.has(tip.id) and tip.length > 0) == 2
+  expect not plant.vine.nodes.any(node => plant.vine.nodes[node.parent].at == end)
+}
+
+test "a vine whose every tip and bud is pinched grows back" {
+  var plant = grown(room.study, 1, each(0, week))
+  while plant.tips.first() is some(tip) { plant.pinch(tip.id) }
+  live(edit plant, 2 * ticks.day)
+  expect plant.tips.any(tip => tip.length > 0)
+}
+
+test "a stake drops onto what's under it, and can't be put through a shelf" {
+  var plant = grown(room.study, 1, 0)
+  plant.move_stake(1, Cell { column: 50, row: 8 })
+  expect plant.stakes[1] == Stake { foot: Cell { column: 50, row: 20 }, height: 6 }
+
+  before = plant
+  plant.move_stake(1, each(Cell { column: 30, row: 15 }, Cell { column: 80, row: 9 }))
+  plant.move_stake(2, Cell { column: 50, row: 8 })
+  expect plant == before
+}
+
+test "a stem slumps when its stake is taken away" {
+  drawing = "{" ".repeat(50)}:\n\n" + "      !\n".repeat(14) + "    @ !\n" + "=".repeat(51)
+  var kept = grown(drawing, 1, 2 * ticks.day)
+  var robbed = copy kept
+  robbed.move_stake(0, Cell { column: 48, row: 15 })
+  expect not robbed.vine.nodes.any(node => node.hold is some(at) and at.cell().row < 17)
+  expect robbed.tips.all(tip => tip.grip is not :twining(_, _))
+
+  top = kept.tips.map(tip => tip.node).min_by(node => kept.vine.nodes[node].at.y)
+    else panic("no tip")
+  live(edit kept, ticks.day)
+  live(edit robbed, ticks.day)
+  expect robbed.vine.nodes[top].at.cell().row >= kept.vine.nodes[top].at.cell().row + 3
+}

@@ -56,6 +56,19 @@ pub fn Room.square(self, cell: Cell) -> Square {
 
 pub fn Room.is_open(self, cell: Cell) -> Bool { @square(cell).tile is not :solid }
 
+// Whether a stake would be clear of everything solid.
+pub fn Room.fits(self, stake: Stake) -> Bool {
+  every up in 0..stake.height { @is_open(stake.foot.moved(0, -up)) }
+}
+
+// Where a stake comes to stand if it's let go, or none if it doesn't fit where it is.
+pub fn Room.landing(self, stake: Stake) -> Stake? {
+  if not @fits(stake) { return none }
+  var foot = stake.foot
+  while @is_open(foot.moved(0, 1)) { foot.row += 1 }
+  Stake { ..stake, foot }
+}
+
 pub fn parse(drawing: Str) -> Room {
   lines = drawing.trim_prefix("\u{feff}").lines().map(line => line.char_list())
   columns = lines.map(line => line.size).max() else 0

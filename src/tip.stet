@@ -90,6 +90,11 @@ pub fn Tip.search(edit self, edit vine: Vine, stakes: [Stake], tick: Int) {
   vine.set_hold(@node, caught)
 }
 
+// Starts searching again if the rail that it was winding around has been taken away.
+pub fn Tip.check_grip(edit self, supports: Supports) {
+  if @grip is :twining(rail, _) and supports.at(rail) is none { @change_grip(:searching) }
+}
+
 fn Tip.change_grip(edit self, grip: Grip) { (@grip, @grip_since) = (grip, @length) }
 
 // A tip follows a rail upward or sideways, whichever is the smaller turn, but never down or back.
