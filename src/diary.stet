@@ -9,6 +9,8 @@ pub type Care = pinch(tip: Int) | move_stake(stake: Size, foot: Cell)
 pub type Event = tick | care(Care)
 
 pub fn after(take before: Plant, event: Event) -> Plant {
+  claim result.tick == old before.tick + if event is :tick { 1 } else { 0 }
+
   var plant = before
   match event {
     :tick => plant.live_one_tick()
@@ -26,30 +28,103 @@ pub type Diary {
   pub readonly events: List<Event>,
   pub readonly now: Plant,
 }
+  claim lived(@start, @events) == @now
+
+// The plant that these events lead to.
+pub spec fn lived(start: Plant, events: [Event]) -> Plant? {
+  last = events.last() else return start
+  next(try lived(start, events[..events.size - 1]), last)
+}
+
+// To a proof, this is none if `after` panics.
+fn next(plant: Plant, event: Event) -> Plant? { after(plant, event) }
+
+// Any run of events can be lived in two parts.
+proof fn lived_in_parts(start: Plant, first: [Event], second: [Event]) {
+  claim lived(start, first + second)
+    == if lived(start, first) is some(middle) { lived(middle, second) } else { none }
+
+  if second.size > 0 { lived_in_parts(start, first, second[..second.size - 1]) }
+}
+
+// The plant at this tick, if it's left alone.
+pub spec fn left_alone(plant: Plant, tick: Int) -> Plant? {
+  claim if result is some(later) { later.tick == max(tick, plant.tick) }
+  decreases max(tick - plant.tick, 0)
+
+  if tick <= plant.tick { return plant }
+  next(try left_alone(plant, tick - 1), :tick)
+}
 
 pub fn Diary.new(take plant: Plant) -> Diary { Diary { start: plant, events: [], now: plant } }
 
 pub fn Diary.record(edit self, event: Event) {
+  claim next(old @now, event) == @now
+
   @now = after(@now, event)
   @events.push(event)
-  while @now.tick - @start.tick > week { @start = after(@start, @events.remove(0)) }
+  while @now.tick - @start.tick > week {
+    invariant lived(@start, @events) == @now
+
+    proof lived_in_parts(@start, @events[..1], @events[1..])
+    @start = after(@start, @events.remove(0))
+  }
 }
 
 // Lives until this tick. If the plant is already past it, because the clock was put back, it waits.
 pub fn Diary.catch_up(edit self, tick: Int) {
-  while @now.tick < tick { @record(:tick) }
+  claim left_alone(old @now, tick) == @now
+
+  while @now.tick < tick {
+    invariant old @now.tick <= @now.tick <= max(tick, old @now.tick)
+    invariant left_alone(old @now, @now.tick) == @now
+
+    @record(:tick)
+  }
+}
+
+// The vine is the same if the program also looks in on it at some time along the way. That can be
+// done any number of times, so it's the same if the program stays open.
+pub proof fn looking_in_changes_nothing(plant: Plant, visit: Int, tick: Int) {
+  require visit <= tick
+  claim if left_alone(plant, visit) is some(seen) {
+    left_alone(seen, tick) == left_alone(plant, tick)
+  }
+
+  decreases tick - visit
+
+  if visit < tick { looking_in_changes_nothing(plant, visit, tick - 1) }
 }
 
 // A showing of the week, which has its own copy of everything.
-pub type Replay { pub readonly plant: Plant, events: List<Event>, pub readonly shown: Size = 0 }
+pub type Replay {
+  pub readonly plant: Plant,
+  events: List<Event>,
+  shown: Size = 0,
+  ending: ProofOnly<Plant>,
+}
+  // What's still to be shown leads to the plant as it was when the replay began.
+  claim @shown <= @events.size and lived(@plant, @events[@shown..]) == @ending
+  claim every method { @ending == old @ending }
 
-pub fn Diary.replay(self) -> Replay { Replay { plant: @start, events: @events } }
+pub fn Diary.replay(self) -> Replay {
+  claim result.plant == @start and result.ending == @now
 
-pub fn Replay.is_over(self) -> Bool { @shown >= @events.size }
+  Replay { plant: @start, events: @events, ending: proof_only(@now) }
+}
+
+pub fn Replay.is_over(self) -> Bool {
+  claim if result { @plant == @ending }
+
+  @shown >= @events.size
+}
 
 // Shows all that happened up to this tick, including what the owner did during it.
 pub fn Replay.play_until(edit self, tick: Int) {
   while @events.get(@shown) is some(event) and (@plant.tick < tick or event is :care(_)) {
+    invariant @shown <= @events.size and lived(@plant, @events[@shown..]) == @ending
+
+    proof lived_in_parts(@plant, [event], @events[@shown + 1..])
     @plant = after(@plant, event)
     @shown += 1
   }

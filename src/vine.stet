@@ -40,9 +40,9 @@ pub data Node {
   leaf: Leaf? = none,
 }
 
-// The root is the first node, and its `parent` means nothing.
+// The root is the first node, and is its own parent.
 pub type Vine { pub readonly room: Room, pub readonly nodes: List<Node>, pub readonly stored: Size }
-  claim @nodes.size > 0 and @nodes[0].at == @room.root.center()
+  claim @nodes.size > 0 and @nodes[0].parent == 0 and @nodes[0].at == @room.root.center()
   // Every node is joined to an older one, by a piece of stem that has nothing in its way.
   claim every index in 1..@nodes.size {
     @nodes[index].parent < index
