@@ -16,11 +16,12 @@ data Mark { glyph: Char = ' ', dots: u8 = 0, ink: Rgb = palette.frame, paper: Rg
 
 type Picture { room: read Room, marks: List<Mark> }
 
-pub fn draw(plant: Plant) -> tui.Frame {
+// `progress` is how many thousandths of the plant's tick have gone by.
+pub fn draw(plant: Plant, progress: Int = 0) -> tui.Frame {
   var picture = backdrop(plant)
   for stake in plant.stakes { picture.draw_stake(stake, palette.bamboo) }
   picture.draw_stems(plant)
-  picture.draw_tendrils(plant)
+  picture.draw_tendrils(plant, progress)
   picture.draw_leaves(plant)
   picture.to_frame(plant.daylight())
 }
@@ -113,12 +114,16 @@ fn Picture.draw_stems(edit self, plant: Plant) {
   }
 }
 
-fn Picture.draw_tendrils(edit self, plant: Plant) {
+// From one tick to the next, a tendril is drawn making several whole circles as well, so that
+// someone who looks up from their work can see it move.
+fn Picture.draw_tendrils(edit self, plant: Plant, progress: Int) {
+  turned = (8 * geometry.full_turn + tip.sweep_per_tick) * progress / 1000
   for growing in plant.tips {
     from = plant.vine.nodes[growing.node].at
     if growing.grip is not :searching { continue }
+    angle = growing.sweep(plant.tick) + growing.hand() * turned
     for dots in 1..=tip.tendril_reach {
-      at = from.plus(toward(growing.sweep(plant.tick), dots * dot))
+      at = from.plus(toward(angle, dots * dot))
       if not @room.is_open(at.cell()) { break }
       @put_dot(at, palette.tendril)
     }
