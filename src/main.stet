@@ -4,6 +4,7 @@
 import cli
 import io
 import screen_io { ScreenIo }
+import settings
 import system
 import terminal
 import zone
@@ -13,6 +14,7 @@ import ./app { App }
 import ./diary { Diary }
 import ./picture
 import ./plant { Plant }
+import ./pot { Pot }
 import ./room { Room }
 import ./ticks
 import ./view
@@ -20,10 +22,13 @@ import ./view
 // Grows a vine through a drawing of your shelves, as the real day passes.
 data Options {
   room: cli.File?,  // plant the vine in your own drawing
+  home: cli.File?,  // keep the vine in this folder, and not in ~/.local/state/vine
   preview: u16?,    // print how a new vine might look after DAYS, and save nothing
 }
 
-Options is cli.Cli { room as "--room FILE", preview as "--preview DAYS" }
+Options is cli.Cli {
+  room as "--room FILE", home as "--home FOLDER", preview as "--preview DAYS"
+}
 
 type Failure { message: LogLine }
 
@@ -60,13 +65,76 @@ fn local_utc_offset() -> Int {
   here.offset_at(Clock.now()).seconds
 }
 
+fn home_folder(chosen: cli.File?) -> Path {
+  if chosen is some(folder) { return folder.path() }
+  (settings.path("XDG_STATE_HOME/vine") else settings.path("HOME/.local/state/vine")) catch e {
+    fail Failure { message: "can't find a home for the vine: {e}" }
+  } else fail Failure { message: "HOME isn't set, so say where to keep the vine with --home" }
+}
+
+// Two copies of the program would each save over what was done in the other.
+fn lock_home(home: Path) -> io.Lock {
+  {
+    io.make_folders(home)
+    io.lock("{home}/", 0s)
+  } catch e {
+    if e.reason is :busy {
+      fail Failure { message: "this vine is already open in another terminal" }
+    }
+
+    fail Failure { message: "can't open the vine's folder: {e}" }
+  }
+}
+
+fn find_or_plant(home: Path, room_file: cli.File?) -> Pot {
+  drawn = read_room(room_file)
+  found = pot.load(home) catch e {
+    fail Failure {
+      message: match e {
+        pot.Damaged(_) => "{pot.file_in(home).display()} is damaged, or is from a later version. It's been left alone"
+        io.Error(reason) => "can't read the vine: {reason}"
+      },
+    }
+  }
+
+  if found is some(planted) {
+    if room_file is not none and planted.diary.now.vine.room != drawn {
+      fail Failure {
+        message: "the vine is growing in another room. To plant a second one, add --home FOLDER",
+      }
+    }
+
+    return planted
+  }
+
+  utc_offset = local_utc_offset()
+  cutting = Plant.new(drawn, new_seed(), ticks.at(Clock.now(), utc_offset) - head_start)
+  Pot { utc_offset, diary: Diary.new(cutting) }
+}
+
+fn save(home: Path, utc_offset: Int, edit app: App) {
+  pot.save(home, utc_offset, app.diary) catch e {
+    fail Failure { message: "can't save the vine: {e}" }
+  }
+
+  app.mark_saved()
+}
+
+// The vine goes on growing after a failure, and the save is tried again.
+fn autosave(home: Path, utc_offset: Int, edit app: App) {
+  if app.needs_saving() and ui.every("save", if app.save_failed { 5s } else { 1ms }) {
+    save(home, utc_offset, edit app) catch _ { app.mark_save_failed() }
+  }
+}
+
 // Takes over the terminal, runs the view until it ends, and then puts the terminal back.
-fn run_on_screen(edit app: App, utc_offset: Int) -> ui.Ending {
+fn run_on_screen(home: Path, utc_offset: Int, edit app: App) -> ui.Ending {
   (ending, received) = terminal.full_screen(time_to_stop, screen => with ScreenIo = screen.io() {
     options = ui.Options { uses_mouse: false, uses_alt: false }
     ui.run(edit app, options, (edit draft, edit provider) => with ui.View = edit provider {
       now = Clock.now()
       view.show(edit draft, ticks.at(now, utc_offset), ticks.progress(now, utc_offset))
+      autosave(home, utc_offset, edit draft)
     })
   }) catch e {
     fail Failure { message: "can't use the terminal: {e}" }
@@ -83,11 +151,14 @@ fn run(options: Options) -> ui.Ending {
     return :quit
   }
 
-  utc_offset = local_utc_offset()
-  tick = ticks.at(Clock.now(), utc_offset)
-  var app = App.new(Diary.new(Plant.new(read_room(options.room), new_seed(), tick - head_start)))
-  app.keep_up(tick)
-  run_on_screen(edit app, utc_offset)
+  home = home_folder(options.home)
+  _lock = lock_home(home)
+  Pot { utc_offset, diary } = find_or_plant(home, options.room)
+  var app = App.new(diary)
+  app.keep_up(ticks.at(Clock.now(), utc_offset))
+  ending = run_on_screen(home, utc_offset, edit app)
+  save(home, utc_offset, edit app)
+  ending
 }
 
 fn main() -> u8 {

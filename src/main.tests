@@ -1,38 +1,125 @@
-// These tests run the real main on a fake terminal. Time is simulated, so waiting takes no time.
-import sockets { FakeSignals }
-import system { FakeDisk, FakeEnv, FakeLog, FakeStdin, FakeStdout }
-import unix { FakeTerminal }
-
-with Env = FakeEnv.new(),
-  Fs, Disk, FileInfo, FileControl = FakeDisk.new(),
-  Log = FakeLog.new(),
-  Signals = FakeSignals.new(),
-  Stdin = FakeStdin { input: [], stays_open: true },
-  Stdout, Console = FakeStdout.new(),
-  Terminal = FakeTerminal.new()
-
-test "q quits, and the terminal is put back" {
-  // If the q were lost, the program would rightly keep running.
-  run_as_written()
-  Stdin.after(2s, "q")
-  expect main() == 0 and Terminal.mode is :normal
-  expect Stdout.out.contains("Day 4")
+// These tests run the real main on a simulated machine, so waiting takes no time.
+import server/scenarios {
+  CommandResult, HostProcess, becomes_true, move_clock, power_loss, read_file, read_file_bytes,
+  run_command, set_disk_fault, start_command, write_file,
 }
 
-test "Ctrl-C isn't a success" {
-  run_as_written()
-  Stdin.after(1s, "\x03")
-  expect main() == 130
+fn screen(copy_of_vine: HostProcess) -> Text {
+  var pane = tui.Pane.new(80, 24, 0)
+  _ = pane.push(copy_of_vine.terminal_output().bytes)
+  pane.frame(0).text()
 }
 
-test "the terminal is put back after SIGTERM" {
-  run_as_written()  // If the signal were lost, the program would rightly keep running.
-  Signals.after(1s, :term)
-  _ = main()
-  expect Terminal.mode is :normal and Signals.exit_signal == :term
+fn shows(vine: HostProcess, text: Str) -> Bool {
+  becomes_true(10s, () => screen(vine).contains(text))
 }
 
-test "it says so if there's no terminal" {
-  Terminal.attached = false
-  expect main() == 1 and Log.lines.any(line => line.contains("can't use the terminal"))
+fn open(arguments: Str = "--home pot") -> HostProcess {
+  vine = start_command(arguments, has_terminal: true)
+  expect shows(vine, "energy")
+  vine
+}
+
+fn quit(vine: HostProcess) {
+  vine.type_text("q")
+  expect vine.wait_for_exit(10s) == 0
+}
+
+fn refuses(arguments: Str, reason: Str) -> Bool {
+  result = run_command(arguments, has_terminal: true)
+  result.exit_code == 1 and (result.stdout + result.stderr).contains(reason)
+}
+
+test "a vine that was closed catches up to one that stayed open" with scenarios {
+  scenarios.run(main, autostart: false, () => {
+    quit(open())
+    write_file("twin/vine.pot", read_file_bytes("pot/vine.pot") else panic("it wasn't saved"))
+    watched = open()
+    for _ in 0..20 {
+      move_clock(12h)
+      scenarios.wait(2s)
+    }
+
+    expect shows(watched, "Day 14")
+    quit(watched)
+    quit(open("--home twin"))
+    expect read_file_bytes("twin/vine.pot") == read_file_bytes("pot/vine.pot")
+  })
+}
+
+test "a second copy is turned away, and the first carries on" with scenarios {
+  scenarios.run(main, autostart: false, () => {
+    first = open()
+    expect refuses("--home pot", "already open")
+    quit(first)
+    quit(open())
+  })
+}
+
+test "a damaged file is left alone" with scenarios {
+  scenarios.run(main, autostart: false, () => {
+    write_file("pot/vine.pot", "shopping list")
+    expect refuses("--home pot", "is damaged")
+    expect read_file("pot/vine.pot") == "shopping list"
+  })
+}
+
+test "a vine stays in the room where it was planted" with scenarios {
+  scenarios.run(main, autostart: false, () => {
+    write_file("mine.txt", "         ::\n @\n=UU=")
+    write_file("other.txt", "@   :")
+    quit(open("--home pot --room mine.txt"))
+    quit(open("--home pot --room mine.txt"))
+    expect refuses("--home pot --room other.txt", "another room")
+    expect shows(open(), "═UU═")
+  })
+}
+
+test "a bad room is refused, and nothing is planted" with scenarios {
+  scenarios.run(main, autostart: false, () => {
+    write_file("dark.txt", "@")
+    expect refuses("--home pot --room dark.txt", "it has no window")
+    expect refuses("--home pot --room missing.txt", "can't read the room")
+    expect run_command("--home pot").stderr.contains("can't use the terminal")
+    expect read_file_bytes("pot/vine.pot") is none
+  })
+}
+
+test "it says when it can't save, and saves once it can" with scenarios {
+  scenarios.run(main, autostart: false, () => {
+    vine = open()
+    scenarios.wait(1s)
+    before = read_file_bytes("pot/vine.pot")
+    set_disk_fault(:full)
+    move_clock(48h)
+    expect shows(vine, "Can't save") and read_file_bytes("pot/vine.pot") == before
+    set_disk_fault(:ok)
+    expect shows(vine, "Day 6") and read_file_bytes("pot/vine.pot") != before
+  })
+}
+
+test "Ctrl-C isn't a success, but the vine is saved" with scenarios {
+  scenarios.run(main, autostart: false, () => {
+    vine = open()
+    vine.type_text("\x03")
+    expect vine.wait_for_exit(10s) == 130 and read_file_bytes("pot/vine.pot") is not none
+  })
+}
+
+test "a preview prints the room, and plants nothing" with scenarios {
+  scenarios.run(main, autostart: false, () => {
+    result = run_command("--home pot --preview 5")
+    expect result.exit_code == 0
+      and result.stdout.lines().size == 22
+      and result.stdout.contains("♠")
+    expect read_file_bytes("pot/vine.pot") is none
+  })
+}
+
+test "the terminal is put back after q or SIGTERM" with scenarios {
+  scenarios.run(main, autostart: false, () => {
+    vine = open()
+    if each(true, false) { vine.type_text("q") } else { vine.signal(:term) }
+    expect vine.wait_for_exit(10s) is not none and vine.terminal_output().contains("\x1b[?1049l")
+  })
 }

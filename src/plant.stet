@@ -1,5 +1,6 @@
 // The whole living plant, and what it does in each tick. Nothing here reads a clock or draws a
 // random number that its seed doesn't fix, so the same plant always has the same future.
+import bytes { Bytes }
 import random
 import ./aging
 import ./light { Canopy }
@@ -25,6 +26,8 @@ pub type Plant {
   pub readonly stakes: List<Stake>,
   next_tip_id: Int,
 }
+
+pub Plant is Bytes
 
 pub fn Plant.new(take room: Room, seed: Int, tick: Int) -> Plant {
   tips: List<Tip> = [Tip { id: 0, node: 1, last_grew: tick, length: 1 }]

@@ -19,6 +19,7 @@ pub fn Stake.covers(self, cell: Cell) -> Bool {
 pub data Square { tile: Tile, glyph: Char, distance: Int? = none }
 
 pub type Room {
+  pub readonly drawing: Text,
   pub readonly columns: Size,
   pub readonly rows: Size,
   pub readonly root: Cell,
@@ -28,6 +29,14 @@ pub type Room {
   pub readonly panes: List<Cell>,
   squares: List<Square>,
 } where squares.size == columns * rows and panes.size > 0
+
+// A room is saved as its drawing.
+pub Room is StandIn {
+  fn stand_in(self) -> Text { copy @drawing }
+  fn from_stand_in(take drawing: Text) -> Room? {
+    parse(drawing) catch _ { none }
+  }
+}
 
 pub type BadDrawing = no_window | no_root | second_root(Cell) | bad_character(Cell) | walled_in
 
@@ -93,6 +102,7 @@ pub fn parse(drawing: Str) -> Room {
   panes = find_all(lines, ':').sorted_by(cell => cell.column)
   if panes.is_empty() { fail BadDrawing.no_window }
   var room = Room {
+    drawing,
     columns,
     rows: lines.size,
     root: root else fail BadDrawing.no_root,

@@ -53,6 +53,7 @@ fn margin(size: Int, available: Int, focus: Int) -> Int {
 
 fn status(app: App) -> Text {
   plant = app.diary.now
+  if app.save_failed { return "Can't save the vine. Still trying." }
   if app.lag > 0 {
     return "Catching up: {app.lag.ceil_div(day).with_noun("day", "days")} to go"
   }

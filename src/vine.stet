@@ -1,5 +1,6 @@
 // The vine's body and its store of energy. Nothing outside this module can change either, so the
 // rules here hold whatever the tips, gravity and the owner try to do.
+import bytes { Bytes }
 import ./geometry { Cell, Point, cell_height, cell_width, dot, toward, up }
 import ./room { Room }
 
@@ -52,6 +53,8 @@ pub type Vine { pub readonly room: Room, pub readonly nodes: List<Node>, pub rea
   claim every method except [gather] {
     @stored <= old @stored and worth(@nodes) - worth(old @nodes) <= old @stored - @stored
   }
+
+pub Vine is Bytes
 
 // What it costs to grow these nodes and their leaves.
 pub spec fn worth(nodes: [Node]) -> Int {
