@@ -1,10 +1,21 @@
 // What the owner is looking at, and what they can do. There are no ports here, so the caller says
 // what time it is.
-import ./diary { Diary }
+import ./diary { Care, Diary }
+import ./geometry { Cell }
+import ./room { Stake }
 import ./ticks { day, week }
+
+pub type Mode =
+  | watching
+  | pinching(tip: Int)
+  // The stake stays where it was until it's put down.
+  | carrying(index: Size, stake: Stake)
 
 pub type App {
   pub readonly diary: Diary,
+  pub readonly mode: Mode = :watching,
+  // What came of the last key.
+  pub readonly notice: Text = "",
   // How many ticks the vine is behind the clock. It's negative if the clock has been put back.
   pub readonly lag: Int = 0,
   // The tick that was last saved, or none if there's something to save that wouldn't grow again by
@@ -20,6 +31,7 @@ pub fn App.new(take diary: Diary) -> App { App { diary } }
 pub fn App.keep_up(edit self, tick: Int) {
   @diary.catch_up(min(tick, @diary.now.tick + week))
   @lag = tick - @diary.now.tick
+  if @mode is :pinching(_) and @chosen_cell() is none { @finish("That tip has stopped growing.") }
 }
 
 // Growth is saved daily, which only shortens the next catching up.
@@ -31,3 +43,77 @@ pub fn App.needs_saving(self) -> Bool {
 pub fn App.mark_saved(edit self) { (@saved_tick, @save_failed) = (@diary.now.tick, false) }
 
 pub fn App.mark_save_failed(edit self) { @save_failed = true }
+
+pub fn App.finish(edit self, notice: Str = "") { (@mode, @notice) = (:watching, notice) }
+
+pub fn App.clear_notice(edit self) { @notice = "" }
+
+// Where the tip or the stake that's in hand is.
+pub fn App.chosen_cell(self) -> Cell? {
+  match @mode {
+    :watching => none
+    :pinching(id) =>
+      @diary.now.vine.nodes[(try @diary.now.tips.first_where(tip => tip.id == id)).node].at.cell()
+    :carrying(_, stake) => stake.foot.moved(0, -stake.height / 2)
+  }
+}
+
+// Chooses the most promising tip, or else the one that's `step` places to the right of the chosen
+// one.
+pub fn App.choose_tip(edit self, step: Int) {
+  plant = @diary.now
+  best = plant.tips.first() else return @finish("There's no tip to pinch just now.")
+  ids = plant.tips.sorted_by(tip => (plant.vine.nodes[tip.node].at.x, tip.id)).map(tip => tip.id)
+  next = if @mode is :pinching(id) and ids.find(id) is some(at) {
+    ids[(at + step).floor_mod(ids.size)]
+  } else {
+    best.id
+  }
+
+  (@mode, @notice) = (:pinching(next), "")
+}
+
+// Picks up the first stake, or else swaps the one in hand for the next.
+pub fn App.choose_stake(edit self) {
+  stakes = @diary.now.stakes
+  if stakes.is_empty() { return @finish("This room has no stakes.") }
+  next = if @mode is :carrying(index, _) { (index + 1) % stakes.size } else { 0 }
+  (@mode, @notice) = (:carrying(next, stakes[next]), "")
+}
+
+// A stake can be carried past shelves, but not out of the room.
+pub fn App.carry(edit self, columns: Int, rows: Int) {
+  :carrying(index, stake) = @mode else return
+  foot = stake.foot.moved(columns, rows)
+  if @diary.now.vine.room.has(foot) and foot.row + 1 >= stake.height {
+    (@mode, @notice) = (:carrying(index, Stake { ..stake, foot }), "")
+  }
+}
+
+// Pinches the chosen tip or puts the stake down. It's done at this tick and no earlier, so the vine
+// has to have caught up.
+pub fn App.confirm(edit self, tick: Int) {
+  @keep_up(tick)
+  if @lag > 0 { return }
+  match @mode {
+    :watching => {}
+    :pinching(id) => {
+      is_bud = @diary.now.tips.any(tip => tip.id == id and tip.length == 0)
+      @tend(
+        :pinch(id),
+        if is_bud { "The bud is rubbed out." } else { "Pinched. The buds behind it are waking." },
+      )
+    }
+    :carrying(index, stake) => if @diary.now.vine.room.fits(stake) {
+      @tend(:move_stake(index, stake.foot), "The stake is in place.")
+    } else {
+      @notice = "The stake doesn't fit there."
+    }
+  }
+}
+
+fn App.tend(edit self, care: Care, notice: Str) {
+  @diary.record(:care(care))
+  @saved_tick = none
+  @finish(notice)
+}

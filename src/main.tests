@@ -123,3 +123,14 @@ test "the terminal is put back after q or SIGTERM" with scenarios {
     expect vine.wait_for_exit(10s) is not none and vine.terminal_output().contains("\x1b[?1049l")
   })
 }
+
+test "what the owner did survives a power cut" with scenarios {
+  scenarios.run(main, autostart: false, () => {
+    vine = open()
+    vine.type_text("sskll\r")
+    expect shows(vine, "in place")
+    scenarios.wait(1s)
+    power_loss()
+    expect screen(open()).lines()[20].char_list()[46..49] == [' ', ' ', '┃']
+  })
+}

@@ -16,14 +16,38 @@ data Mark { glyph: Char = ' ', dots: u8 = 0, ink: Rgb = palette.frame, paper: Rg
 
 type Picture { room: read Room, marks: List<Mark> }
 
+// What the owner has in hand.
+pub type Highlight = nothing | tip(Cell) | stake(Stake)
+
 // `progress` is how many thousandths of the plant's tick have gone by.
-pub fn draw(plant: Plant, progress: Int = 0) -> tui.Frame {
+pub fn draw(plant: Plant, progress: Int = 0, highlight: Highlight = :nothing) -> tui.Frame {
   var picture = backdrop(plant)
   for stake in plant.stakes { picture.draw_stake(stake, palette.bamboo) }
   picture.draw_stems(plant)
   picture.draw_tendrils(plant, progress)
   picture.draw_leaves(plant)
-  picture.to_frame(plant.daylight())
+  var frame = picture.to_frame(plant.daylight())
+  draw_highlight(plant.vine.room, highlight, edit frame)
+  frame
+}
+
+// These have glyphs of their own, so that they show on a terminal with no color.
+fn draw_highlight(room: Room, highlight: Highlight, edit frame: tui.Frame) {
+  style = tui.Style {
+    color: palette.sun.color(),
+    background: palette.night_wall.color(),
+    bold: true,
+    reverse: true,
+  }
+
+  match highlight {
+    :nothing => {}
+    :tip(cell) => frame.put(cell.column, cell.row, "✂", style)
+    :stake(stake) => for up in 0..stake.height {
+      cell = stake.foot.moved(0, -up)
+      frame.put(cell.column, cell.row, if room.is_open(cell) { "║" } else { "×" }, style)
+    }
+  }
 }
 
 fn backdrop(plant: Plant) -> Picture {

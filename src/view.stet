@@ -17,15 +17,60 @@ const idle_frame_time = 1s
 pub fn show(edit app: App, tick: Int, progress: Int) {
   if ui.every("beat", if app.lag > 0 { frame_time } else { idle_frame_time }) { app.keep_up(tick) }
 
+  if not app.notice.is_empty() and ui.after("notice {app.notice}", 5s) { app.clear_notice() }
+
   ui.canvas((edit frame) => {
     // Until the next beat, the vine may be a tick behind the clock.
-    drawn = picture.draw(app.diary.now, if tick == app.diary.now.tick { progress } else { 0 })
-    place(drawn, middle_of(app.diary.now), edit frame)
+    drawn = picture.draw(
+      app.diary.now,
+      if tick == app.diary.now.tick { progress } else { 0 },
+      highlight(app),
+    )
+    place(drawn, app.chosen_cell() else middle_of(app.diary.now), edit frame)
   })
 
   ui.label(status(app))
   ui.key_help()
+  match app.mode {
+    :watching => watching_keys(edit app)
+    :pinching(_) => pinching_keys(edit app, tick)
+    :carrying(_, _) => carrying_keys(edit app, tick)
+  }
+
   if ui.is_pressed(:char('q'), help: "quit") { ui.quit() }
+}
+
+fn watching_keys(edit app: App) {
+  if ui.is_pressed(:char('p'), help: "pinch a tip") { app.choose_tip(0) }
+  if ui.is_pressed(:char('s'), help: "move a stake") { app.choose_stake() }
+}
+
+fn pinching_keys(edit app: App, tick: Int) {
+  if ui.is_pressed(:enter, help: "pinch") { app.confirm(tick) }
+  if ui.is_pressed(:char('p'), help: "next tip") { app.choose_tip(1) }
+  if arrow() is some((columns, rows)) { app.choose_tip(columns + rows) }
+  if ui.is_pressed(:escape, help: "cancel") { app.finish() }
+}
+
+fn carrying_keys(edit app: App, tick: Int) {
+  if ui.is_pressed(:enter, help: "put it down") { app.confirm(tick) }
+  if ui.is_pressed(:char('s'), help: "next stake") { app.choose_stake() }
+  if arrow() is some((columns, rows)) { app.carry(columns, rows) }
+  if ui.is_pressed(:escape, help: "cancel") { app.finish() }
+}
+
+// The columns and rows of an arrow key, or of h, j, k or l.
+fn arrow() -> (Int, Int)? {
+  if ui.is_pressed(:left) or ui.is_pressed(:char('h')) { return (-1, 0) }
+  if ui.is_pressed(:right) or ui.is_pressed(:char('l')) { return (1, 0) }
+  if ui.is_pressed(:up) or ui.is_pressed(:char('k')) { return (0, -1) }
+  if ui.is_pressed(:down) or ui.is_pressed(:char('j')) { return (0, 1) }
+  none
+}
+
+fn highlight(app: App) -> picture.Highlight {
+  if app.mode is :carrying(_, stake) { return :stake(stake) }
+  if app.chosen_cell() is some(cell) { :tip(cell) } else { :nothing }
 }
 
 fn middle_of(plant: Plant) -> Cell {
@@ -56,6 +101,12 @@ fn status(app: App) -> Text {
   if app.save_failed { return "Can't save the vine. Still trying." }
   if app.lag > 0 {
     return "Catching up: {app.lag.ceil_div(day).with_noun("day", "days")} to go"
+  }
+
+  if not app.notice.is_empty() { return app.notice }
+  if app.mode is :pinching(_) { return "Choose a tip with the arrow keys." }
+  if app.mode is :carrying(_, _) {
+    return "Carry the stake with the arrow keys. It drops onto what's below."
   }
 
   if app.lag < 0 {

@@ -22,6 +22,11 @@ fn Desk.screen(edit self) -> Text {
     .text()
 }
 
+fn Desk.press(edit self, keys: Str) -> Text {
+  @session.send_keys(keys, uses_alt: false)
+  @screen()
+}
+
 fn Desk.wait(edit self, time: Duration) -> Text {
   @session.advance(time)
   @screen()
@@ -69,4 +74,57 @@ test "a small screen shows the part with the vine" {
 test "a screen of any size can be drawn" {
   var desk = Desk(each(0, 1, 79, 300), each(0, 1, 3, 100))
   expect desk.wait(1s).lines().size <= 100
+}
+
+test "p marks a tip, the arrows go round the tips, and Enter pinches the marked one" {
+  var desk = Desk()
+  count = desk.app.diary.now.tips.size
+  first = desk.press("p")
+  expect count >= 2 and first.contains("✂") and desk.press("\x1b[C") != first
+  expect desk.press("l".repeat(count - 1)) == first
+
+  :pinching(id) = desk.app.mode else panic("no tip is chosen")
+  expect desk.press("\r").contains("Pinched") and desk.app.diary.events == [:care(:pinch(id))]
+  expect desk.app.needs_saving() and desk.wait(6s).contains("Day 4")
+}
+
+test "s picks up a stake, and it can only be put down where it fits" {
+  var desk = Desk()
+  expect desk.press("ssj").contains("×") and desk.press("\r").contains("doesn't fit")
+  expect desk.press("kkkll\r").contains("in place")
+  expect desk.app.diary.now.stakes[1].foot == Cell { column: 48, row: 20 }
+}
+
+test "a stake can't be carried out of the room" {
+  var desk = Desk()
+  _ = desk.press("s" + "hk".repeat(30))
+  expect desk.app.mode is :carrying(_, stake) and stake.foot == Cell { column: 0, row: 6 }
+}
+
+test "Esc leaves the vine as it was" {
+  var desk = Desk()
+  before = desk.screen()
+  _ = desk.press(each("pl", "sllk"))
+  expect desk.press("\x1b") == before and desk.app.diary.events.is_empty()
+}
+
+test "nothing is done to the vine in its past" {
+  var desk = Desk()
+  _ = desk.press("s")
+  desk.tick += 3 * week
+  expect desk.press("\r").contains("Catching up")
+    and desk.app.diary.events.all(event => event is :tick)
+}
+
+test "whatever is pressed, the thing in hand is in the room" (choices: [u8; 30]) {
+  set_time_limit(120s)
+  var desk = Desk(40, 12)
+  for choice in choices {
+    events = desk.session.active_events()
+    desk.session.send_event(events[choice % events.size])
+    desk.tick += choice / 4
+    _ = desk.wait(1s)
+    expect desk.app.mode is :watching
+      or (desk.app.chosen_cell() is some(cell) and desk.app.diary.now.vine.room.has(cell))
+  }
 }
