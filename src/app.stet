@@ -1,7 +1,8 @@
 // What the owner is looking at, and what they can do. There are no ports here, so the caller says
 // what time it is.
-import ./diary { Care, Diary }
+import ./diary { Care, Diary, Replay }
 import ./geometry { Cell }
+import ./plant { Plant }
 import ./room { Stake }
 import ./ticks { day, week }
 
@@ -10,6 +11,21 @@ pub type Mode =
   | pinching(tip: Int)
   // The stake stays where it was until it's put down.
   | carrying(index: Size, stake: Stake)
+  | replaying(Showing)
+
+// How long a replay of a whole week takes.
+const replay_length = 60s
+
+// A replay runs from tick `first` to tick `last`, and had been playing for `played` when the
+// program had been running for `as_of`.
+pub data Showing {
+  replay: Replay,
+  first: Int,
+  last: Int,
+  as_of: Duration,
+  played: Duration = 0s,
+  is_paused: Bool = false,
+}
 
 pub type App {
   pub readonly diary: Diary,
@@ -25,6 +41,11 @@ pub type App {
 }
 
 pub fn App.new(take diary: Diary) -> App { App { diary } }
+
+// The plant to draw. The real one goes on growing behind a replay.
+pub fn App.shown(self) -> read Plant {
+  if @mode is :replaying(showing) { showing.replay.plant } else { @diary.now }
+}
 
 // Grows the vine toward this tick. A long absence is made up a week at a time, so that the screen
 // and the keys keep working.
@@ -51,7 +72,7 @@ pub fn App.clear_notice(edit self) { @notice = "" }
 // Where the tip or the stake that's in hand is.
 pub fn App.chosen_cell(self) -> Cell? {
   match @mode {
-    :watching => none
+    :watching | :replaying(_) => none
     :pinching(id) =>
       @diary.now.vine.nodes[(try @diary.now.tips.first_where(tip => tip.id == id)).node].at.cell()
     :carrying(_, stake) => stake.foot.moved(0, -stake.height / 2)
@@ -96,7 +117,7 @@ pub fn App.confirm(edit self, tick: Int) {
   @keep_up(tick)
   if @lag > 0 { return }
   match @mode {
-    :watching => {}
+    :watching | :replaying(_) => {}
     :pinching(id) => {
       is_bud = @diary.now.tips.any(tip => tip.id == id and tip.length == 0)
       @tend(
@@ -116,4 +137,37 @@ fn App.tend(edit self, care: Care, notice: Str) {
   @diary.record(:care(care))
   @saved_tick = none
   @finish(notice)
+}
+
+// In these three, `elapsed` is how long the program has been running.
+pub fn App.start_replay(edit self, elapsed: Duration) {
+  claim @diary == old @diary
+
+  if @lag > 0 { return }
+  showing = Showing {
+    replay: @diary.replay(),
+    first: @diary.start.tick,
+    last: @diary.now.tick,
+    as_of: elapsed,
+  }
+
+  (@mode, @notice) = (:replaying(showing), "")
+}
+
+pub fn App.play(edit self, elapsed: Duration) {
+  claim @diary == old @diary
+
+  if edit @mode is :replaying(showing) {
+    (showing.played, showing.as_of) = (showing.played + (elapsed - showing.as_of), elapsed)
+    showing.replay.play_until(showing.first + showing.played.ms() * week / replay_length.ms())
+    if showing.replay.is_over() { @finish("And that's today.") }
+  }
+}
+
+pub fn App.toggle_pause(edit self, elapsed: Duration) {
+  claim @diary == old @diary
+
+  if edit @mode is :replaying(showing) {
+    (showing.is_paused, showing.as_of) = (not showing.is_paused, elapsed)
+  }
 }

@@ -1,7 +1,7 @@
 // What the screen shows, and what each key does.
 import extra/term_ui as ui
 import extra/tui
-import ./app { App }
+import ./app { App, Showing }
 import ./geometry { Cell }
 import ./light
 import ./picture
@@ -21,11 +21,8 @@ pub fn show(edit app: App, tick: Int, progress: Int) {
 
   ui.canvas((edit frame) => {
     // Until the next beat, the vine may be a tick behind the clock.
-    drawn = picture.draw(
-      app.diary.now,
-      if tick == app.diary.now.tick { progress } else { 0 },
-      highlight(app),
-    )
+    is_live = tick == app.diary.now.tick and app.mode is not :replaying(_)
+    drawn = picture.draw(app.shown(), if is_live { progress } else { 0 }, highlight(app))
     place(drawn, app.chosen_cell() else middle_of(app.diary.now), edit frame)
   })
 
@@ -35,6 +32,7 @@ pub fn show(edit app: App, tick: Int, progress: Int) {
     :watching => watching_keys(edit app)
     :pinching(_) => pinching_keys(edit app, tick)
     :carrying(_, _) => carrying_keys(edit app, tick)
+    :replaying(showing) => replaying_keys(edit app, showing.is_paused)
   }
 
   if ui.is_pressed(:char('q'), help: "quit") { ui.quit() }
@@ -43,6 +41,16 @@ pub fn show(edit app: App, tick: Int, progress: Int) {
 fn watching_keys(edit app: App) {
   if ui.is_pressed(:char('p'), help: "pinch a tip") { app.choose_tip(0) }
   if ui.is_pressed(:char('s'), help: "move a stake") { app.choose_stake() }
+  if ui.is_pressed(:char('r'), help: "replay the week") { app.start_replay(ui.elapsed()) }
+}
+
+fn replaying_keys(edit app: App, is_paused: Bool) {
+  if not is_paused and ui.every("replay", frame_time) { app.play(ui.elapsed()) }
+  if ui.is_pressed(:char(' '), help: if is_paused { "play" } else { "pause" }) {
+    app.toggle_pause(ui.elapsed())
+  }
+
+  if ui.is_pressed(:escape, help: "back to today") or ui.is_pressed(:char('r')) { app.finish() }
 }
 
 fn pinching_keys(edit app: App, tick: Int) {
@@ -104,6 +112,10 @@ fn status(app: App) -> Text {
   }
 
   if not app.notice.is_empty() { return app.notice }
+  if app.mode is :replaying(showing) {
+    return "Replay {timeline(showing)} {date(showing.replay.plant)}"
+  }
+
   if app.mode is :pinching(_) { return "Choose a tip with the arrow keys." }
   if app.mode is :carrying(_, _) {
     return "Carry the stake with the arrow keys. It drops onto what's below."
@@ -115,6 +127,11 @@ fn status(app: App) -> Text {
 
   leaves = plant.vine.leaf_count().with_noun("leaf", "leaves")
   "{date(plant)} · {leaves} · {plant.tips.size.with_noun("tip", "tips")} · energy {gauge(plant)}"
+}
+
+fn timeline(showing: Showing) -> Text {
+  done = 21 * (showing.replay.plant.tick - showing.first) / max(showing.last - showing.first, 1)
+  "━".repeat(done) + "┄".repeat(21 - done)
 }
 
 fn date(plant: Plant) -> Text {

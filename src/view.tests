@@ -124,7 +124,39 @@ test "whatever is pressed, the thing in hand is in the room" (choices: [u8; 30])
     desk.session.send_event(events[choice % events.size])
     desk.tick += choice / 4
     _ = desk.wait(1s)
-    expect desk.app.mode is :watching
+    expect desk.app.mode is :watching | :replaying(_)
       or (desk.app.chosen_cell() is some(cell) and desk.app.diary.now.vine.room.has(cell))
   }
+}
+
+// A desk whose vine has been growing for ten days.
+fn older_desk() -> Desk {
+  var desk = Desk()
+  for _ in 0..10 {
+    desk.tick += day
+    _ = desk.wait(1s)
+  }
+
+  desk
+}
+
+test "r replays the week in a minute, and changes nothing" {
+  var desk = older_desk()
+  before = desk.app.diary
+  expect desk.press("r").contains("Replay ┄") and desk.app.shown().tick == desk.tick - week
+  expect desk.wait(30s).contains("Day 11, night") and desk.app.shown().tick == desk.tick - week / 2
+  expect desk.wait(29s).contains("Replay ━")
+  expect desk.wait(1s).contains("that's today") and desk.app.diary == before
+}
+
+test "a replay can be paused or left, and the vine grows on behind it" {
+  var desk = older_desk()
+  _ = desk.press("r")
+  _ = desk.wait(10s)
+  paused = desk.press(" ")
+  desk.tick += hour
+  expect desk.wait(1h) == paused and desk.app.diary.now.tick == desk.tick
+  _ = desk.press(" ")
+  expect desk.wait(1s).contains("Replay")
+  expect desk.press(each("\x1b", "r")).contains("Day 14")
 }
