@@ -30,6 +30,8 @@ pub data Showing {
 pub type App {
   pub readonly diary: Diary,
   pub readonly mode: Mode = :watching,
+  // Where the owner has scrolled to, on a screen that's smaller than the room.
+  pub looking_at: Cell? = none,
   // What came of the last key.
   pub readonly notice: Text = "",
   // How many ticks the vine is behind the clock. It's negative if the clock has been put back.

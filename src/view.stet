@@ -1,6 +1,5 @@
 // What the screen shows, and what each key does.
 import extra/term_ui as ui
-import extra/tui
 import ./app { App, Showing }
 import ./geometry { Cell }
 import ./light
@@ -16,16 +15,13 @@ const idle_frame_time = 1s
 // and `progress` are the time now.
 pub fn show(edit app: App, tick: Int, progress: Int) {
   if ui.every("beat", if app.lag > 0 { frame_time } else { idle_frame_time }) { app.keep_up(tick) }
-
   if not app.notice.is_empty() and ui.after("notice {app.notice}", 5s) { app.clear_notice() }
 
-  ui.canvas((edit frame) => {
-    // Until the next beat, the vine may be a tick behind the clock.
-    is_live = tick == app.diary.now.tick and app.mode is not :replaying(_)
-    drawn = picture.draw(app.shown(), if is_live { progress } else { 0 }, highlight(app))
-    place(drawn, app.chosen_cell() else middle_of(app.diary.now), edit frame)
-  })
-
+  // Until the next beat, the vine may be a tick behind the clock.
+  is_live = tick == app.diary.now.tick and app.mode is not :replaying(_)
+  ui.with_size(
+    (columns, rows) => show_room(edit app, columns, rows, if is_live { progress } else { 0 })
+  )
   ui.label(status(app))
   ui.key_help()
   match app.mode {
@@ -36,6 +32,24 @@ pub fn show(edit app: App, tick: Int, progress: Int) {
   }
 
   if ui.is_pressed(:char('q'), help: "quit") { ui.quit() }
+}
+
+// Centers the picture. If it's too large, this shows a part, which the arrow keys move.
+fn show_room(edit app: App, columns: Int, rows: Int, progress: Int) {
+  focus = app.chosen_cell() else app.looking_at else middle_of(app.diary.now)
+  left = margin(app.diary.now.vine.room.columns, columns, focus.column)
+  top = margin(app.diary.now.vine.room.rows, rows, focus.row)
+  ui.canvas((edit frame) => {
+    drawn = picture.draw(app.shown(), progress, highlight(app))
+    for row, runs in drawn.runs() { frame.put_row(left, top + row, runs) }
+  })
+
+  if app.chosen_cell() is none and arrow() is some((across, down)) {
+    app.looking_at = Cell {
+      column: columns / 2 - left + 6 * across,
+      row: rows / 2 - top + 3 * down,
+    }
+  }
 }
 
 fn watching_keys(edit app: App) {
@@ -89,13 +103,7 @@ fn middle_of(plant: Plant) -> Cell {
   }
 }
 
-// Centers the picture on the screen. If it's too large, this shows the part around `focus`.
-fn place(drawn: tui.Frame, focus: Cell, edit frame: tui.Frame) {
-  left = margin(drawn.columns, frame.columns, focus.column)
-  top = margin(drawn.rows, frame.rows, focus.row)
-  for row, runs in drawn.runs() { frame.put_row(left, top + row, runs) }
-}
-
+// The gap before the picture, which is negative if its start is scrolled out of sight.
 fn margin(size: Int, available: Int, focus: Int) -> Int {
   if size <= available {
     (available - size) / 2

@@ -71,6 +71,13 @@ test "a small screen shows the part with the vine" {
   expect desk.screen().contains("♠") and not desk.screen().contains("┌")
 }
 
+test "the arrow keys look around a room that's too large, and stop at its edge" {
+  var desk = Desk(30, 14)
+  corner = desk.press("lk".repeat(20))
+  expect corner.contains("┌") and corner.contains("┐") and desk.press("l") == corner
+  expect desk.press("h") != corner
+}
+
 test "a screen of any size can be drawn" {
   var desk = Desk(each(0, 1, 79, 300), each(0, 1, 3, 100))
   expect desk.wait(1s).lines().size <= 100
