@@ -17,9 +17,9 @@ pub const gray_sky = rgb(0x4a5666)
 pub const sun = rgb(0xffe08a)
 pub const star = rgb(0xb8c4e8)
 pub const frame = rgb(0xd8d2c0)
-pub const wood = rgb(0x7a5230)
-pub const grain = rgb(0x9c6d42)
-pub const clay = rgb(0xc0653f)
+pub const wood = rgb(0x7c5228)
+pub const grain = rgb(0xa06c2c)
+pub const clay = rgb(0xc8622c)
 pub const bamboo = rgb(0xd0b070)
 pub const books = [rgb(0x9c4a4a), rgb(0x4f6f9c), rgb(0xb8a070), rgb(0x6f5a8c), rgb(0x4a8080)]
 pub const tendril = rgb(0xe8ffb8)

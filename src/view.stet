@@ -1,5 +1,6 @@
 // What the screen shows, and what each key does.
 import extra/term_ui as ui
+import extra/tui
 import ./app { App, Showing }
 import ./geometry { Cell }
 import ./light
@@ -41,13 +42,24 @@ fn show_room(edit app: App, columns: Int, rows: Int, progress: Int) {
   top = margin(app.diary.now.vine.room.rows, rows, focus.row)
   ui.canvas((edit frame) => {
     drawn = picture.draw(app.shown(), progress, highlight(app))
-    for row, runs in drawn.runs() { frame.put_row(left, top + row, runs) }
+    paste(drawn, left, top, edit frame)
   })
 
   if app.chosen_cell() is none and arrow() is some((across, down)) {
     app.looking_at = Cell {
       column: columns / 2 - left + 6 * across,
       row: rows / 2 - top + 3 * down,
+    }
+  }
+}
+
+// `put_row` would drop the spaces at the end of a row, and they're the wall.
+fn paste(drawn: tui.Frame, left: Int, top: Int, edit frame: tui.Frame) {
+  for row, runs in drawn.runs() {
+    var column = left
+    for run in runs {
+      frame.put(column, top + row, run.text, run.style)
+      column += run.text.char_count()
     }
   }
 }

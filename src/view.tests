@@ -40,6 +40,18 @@ test "the screen shows the whole room, the day and the keys" {
   expect lines[23].contains("quit")
 }
 
+test "the wall is painted out to the room's edge" {
+  var desk = Desk()
+  frame = desk.session.render((edit provider) => with ui.View = edit provider {
+    show(edit desk.app, desk.tick, 0)
+  })
+
+  for runs in frame.runs()[..22] {
+    expect runs.sum(run => if run.style.background is :usual { 0 } else { run.text.char_count() })
+      == 80
+  }
+}
+
 test "tendrils circle between ticks" {
   var desk = Desk()
   while desk.app.diary.now.tips.all(tip => tip.grip is not :searching) {
