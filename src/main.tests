@@ -134,3 +134,17 @@ test "what the owner did survives a power cut" with scenarios {
     expect screen(open()).lines()[20].char_list()[46..49] == [' ', ' ', '┃']
   })
 }
+
+test "a power cut in the middle of a save leaves the old vine or the new one" with scenarios {
+  scenarios.run(main, autostart: false, () => {
+    vine = open()
+    scenarios.wait(1s)
+    set_disk_fault(:slow(100ms), optional: true)
+    vine.type_text("sskll\r")
+    scenarios.wait(50ms + 100ms * each(0..8))
+    power_loss()
+    set_disk_fault(:ok)
+    stakes = copy screen(open()).lines()[20].char_list()[46..49]
+    expect stakes == ['┃', ' ', ' '] or stakes == [' ', ' ', '┃']
+  })
+}

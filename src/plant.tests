@@ -76,3 +76,77 @@ test "a stem slumps when its stake is taken away" {
   live(edit robbed, ticks.day)
   expect robbed.vine.nodes[top].at.cell().row >= kept.vine.nodes[top].at.cell().row + 3
 }
+
+type Column = Int where 0 <= it < 30
+type Row = Int where 0 <= it < 10
+type Thing = shelf | stake | glass | frame
+data Piece { thing: Thing, column: Column, row: Row, length: Row }
+
+// A drawing with a root, some glass, and these pieces scattered over it.
+fn cluttered(pieces: [Piece], root: (Column, Row)) -> List<List<u8>> {
+  var rows = List.filled(10, List.filled(30, u8(' ')))
+  for piece in pieces {
+    for along in 0..=piece.length {
+      match piece.thing {
+        :shelf => rows[piece.row][(piece.column + along) % 30] = '='
+        :glass => rows[piece.row][(piece.column + along) % 30] = ':'
+        :stake => rows[(piece.row + along) % 10][piece.column] = '!'
+        :frame => rows[(piece.row + along) % 10][piece.column] = '|'
+      }
+    }
+  }
+
+  rows[0][29] = ':'
+  rows[root.1][root.0] = '@'
+  rows
+}
+
+// This looks at the drawing and the nodes, and uses none of the vine's own checks or prices.
+fn audit(drawing: [List<u8>], before: Plant, now: Plant) {
+  nodes = now.vine.nodes
+  expect drawing[nodes[0].at.y / 1024][nodes[0].at.x / 512] == '@'
+  for index in 1..nodes.size {
+    (from, to) = (nodes[nodes[index].parent].at, nodes[index].at)
+    expect nodes[index].parent < index and to.minus(from).length() <= 515
+    for eighths in 0..=8 {
+      (x, y) = (from.x + (to.x - from.x) * eighths / 8, from.y + (to.y - from.y) * eighths / 8)
+      expect x >= 0 and y >= 0 and drawing[y / 1024][x / 512] != '='
+    }
+  }
+
+  stems = nodes.count(node => node.born == now.tick)
+  leaves = nodes.count(node => node.leaf?.born == now.tick)
+  lit = nodes.sum(node => if node.leaf is some(leaf) and leaf.born < now.tick {
+    leaf.light
+  } else {
+    0
+  })
+
+  expect now.vine.stored + 2000 * stems + 3000 * leaves
+    <= before.vine.stored + lit * now.daylight() / 5000
+  expect now.vine.leaf_count() >= 2
+}
+
+test "in any room, the vine is whole, clear of shelves and paid for" (
+  pieces: [Piece; 9],
+  root: (Column, Row),
+  seed: u32,
+) {
+  set_time_limit(120s)
+  drawing = cluttered(pieces, root)
+  drawn = room.parse(drawing.join("\n").utf8_lossy()) catch _ { return }
+  var plant = Plant.new(drawn, seed, 0)
+  for _ in 0..2 * week {
+    before = plant
+    plant.live_one_tick()
+    if plant.tick % 7 == 0 or plant.vine.stored < before.vine.stored {
+      audit(drawing, before, plant)
+    }
+
+    if plant.tick % 500 == 0 {
+      piece = pieces[plant.tick / 500]
+      plant.move_stake(0, Cell { column: piece.column, row: piece.row })
+      if plant.tips.first() is some(tip) { plant.pinch(tip.id) }
+    }
+  }
+}
