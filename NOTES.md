@@ -5,6 +5,9 @@
   there's a built-in room for someone who hasn't drawn one.
 - It doesn't say what happens after months. Here old leaves fall, bare stems die back and new shoots
   take their place, so the vine keeps changing and never dies.
+- It doesn't say whose "real day" it is. The sun is up from 6:00 to 20:00 all year, by the UTC offset
+  at planting. It doesn't follow summer time or travel, since the vine would then depend on when the
+  program happened to be open.
 
 ## Rules that must always hold
 1. My vine grows the same whether I leave the program open or it catches up later.
@@ -14,3 +17,25 @@
 5. A replay shows what really happened, and watching it changes nothing.
 6. I never lose my vine, or what I did to it, to a crash, a damaged file or a second copy of the
    program.
+
+## Other rules
+- The vine lives in ticks of five minutes. A tip grows a column's length in 75 minutes at best, by
+  night too if energy is stored.
+- Each day is sunny, hazy or overcast. The weather is made up, and each vine has its own.
+- Tips in bright, uncrowded places are fed first. A tip stops if it goes unfed for two days, enters a
+  thicket, trails for long with nothing to hold, or gets too far from the root.
+- Only a stem's loose end sags. A span that's held at both ends keeps its shape.
+- A leaf lasts from 8 days in the dark to three weeks in full sun, and yellows on its last day. The
+  last two never fall. A stem with no leaf or tip at its end dies back.
+- The larger the vine, the less it can gather, so it levels off at about a thousand pieces of stem.
+- Pinching a bud that hasn't grown yet removes it, and wakes no others.
+- A stake that's put down drops onto what's below. It can't be put down through anything solid.
+- A vine that's less than a week old has a shorter replay, at the same speed.
+- A long absence is made up on the screen, a week at a time. Pinching, putting a stake down and
+  replaying do nothing until that's over.
+- If the clock goes back, the vine waits for it. What the owner does meanwhile still takes effect.
+- A vine stays in the room where it was planted, even if the drawing's file changes. `--room` with a
+  different drawing is refused.
+- A vine can be open in one terminal at a time.
+- The file holds the vine of a week ago and the events since, so a release that changes how it grows
+  also regrows its last week.
