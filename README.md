@@ -66,6 +66,7 @@ keeps another one somewhere else. To start again, delete `vine.pot` there.
 ## What's proved
 - No point of a stem is in a shelf, in anything else that's solid, or outside the room. A stem's
   growth or sag is checked before it's made, and doesn't happen if it would break this rule or the next.
+  Reading from the drawing what's solid is only tested.
 - Unbroken stem leads from every leaf to the root.
 - Each new piece of stem and each new leaf is paid for from the store, which never goes below zero.
   After planting, only the leaves' harvest adds to it. That they harvest once in each five-minute tick

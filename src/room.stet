@@ -28,7 +28,11 @@ pub type Room {
   // The glass, from left to right.
   pub readonly panes: List<Cell>,
   squares: List<Square>,
-} where squares.size == columns * rows and panes.size > 0
+}
+  where squares.size == columns * rows
+    and panes.size > 0
+    and 0 <= root.column < columns
+    and 0 <= root.row < rows
 
 // A room is saved as its drawing.
 pub Room is StandIn {

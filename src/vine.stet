@@ -1,6 +1,5 @@
 // The vine's body and its store of energy. Nothing outside this module can change either, so the
 // rules here hold whatever the tips, gravity and the owner try to do.
-import bytes { Bytes }
 import ./geometry { Cell, Point, cell_height, cell_width, dot, toward, up }
 import ./room { Room }
 
@@ -54,7 +53,28 @@ pub type Vine { pub readonly room: Room, pub readonly nodes: List<Node>, pub rea
     @stored <= old @stored and worth(@nodes) - worth(old @nodes) <= old @stored - @stored
   }
 
-pub Vine is Bytes
+pub data SavedVine { room: Room, nodes: List<Node>, stored: Size }
+
+// A vine that's read from a file has to follow the same rules as one that has grown.
+pub Vine is StandIn {
+  fn stand_in(self) -> SavedVine { SavedVine { room: @room, nodes: @nodes, stored: @stored } }
+
+  fn from_stand_in(take saved: SavedVine) -> Vine? {
+    SavedVine { room, nodes, stored } = take saved
+    root = try nodes.first()
+    if root.parent != 0 or root.at != room.root.center() { return none }
+    for index in 1..nodes.size {
+      invariant every done in 1..index {
+        nodes[done].parent < done and can_join(room, nodes[nodes[done].parent].at, nodes[done].at)
+      }
+
+      node = nodes[index]
+      if node.parent >= index or not can_join(room, nodes[node.parent].at, node.at) { return none }
+    }
+
+    Vine { room, nodes, stored }
+  }
+}
 
 // What it costs to grow these nodes and their leaves.
 pub spec fn worth(nodes: [Node]) -> Int {

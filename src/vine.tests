@@ -40,3 +40,17 @@ test "leaves gather by their light, nothing at night, and no more than they can 
   for _ in 0..100 { vine.gather(1000) }
   expect vine.stored == 40_000
 }
+
+test "a saved vine that breaks the rules isn't read" {
+  vine = cutting("@ :\n=  ")
+  var saved = vine.stand_in()
+  expect Vine.from_stand_in(saved) == vine
+  match each(0..4) {
+    0 => saved.nodes.clear()
+    1 => saved.nodes[0].at.x += 1
+    2 => saved.nodes[1].parent = 1
+    else => saved.nodes[1].at.y = 1024
+  }
+
+  expect Vine.from_stand_in(saved) is none
+}
