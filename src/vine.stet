@@ -97,6 +97,13 @@ pub proof fn stems_miss_shelves(vine: Vine, index: Int, point: Point) {
   require 1 <= index < vine.nodes.size
   require is_between(point, vine.nodes[vine.nodes[index].parent].at, vine.nodes[index].at)
   claim vine.room.has(point.cell()) and vine.room.square(point.cell()).tile is not :solid
+
+  // The point shares its column with one end of the stem, and its row with one end.
+  spec from = vine.nodes[vine.nodes[index].parent].at
+  spec to = vine.nodes[index].at
+  prove can_join(vine.room, from, to)
+  prove point.cell().column == from.cell().column or point.cell().column == to.cell().column
+  prove point.cell().row == from.cell().row or point.cell().row == to.cell().row
 }
 
 spec fn is_between(point: Point, a: Point, b: Point) -> Bool {
