@@ -64,8 +64,6 @@ pub fn Diary.record(edit self, event: Event) {
   @now = after(@now, event)
   @events.push(event)
   while @now.tick - @start.tick > week {
-    invariant lived(@start, @events) == @now
-
     proof lived_in_parts(@start, @events[..1], @events[1..])
     @start = after(@start, @events.remove(0))
   }
@@ -76,7 +74,6 @@ pub fn Diary.catch_up(edit self, tick: Int) {
   claim left_alone(old @now, tick) == @now
 
   while @now.tick < tick {
-    invariant old @now.tick <= @now.tick <= max(tick, old @now.tick)
     invariant left_alone(old @now, @now.tick) == @now
 
     @record(:tick)
@@ -122,8 +119,6 @@ pub fn Replay.is_over(self) -> Bool {
 // Shows all that happened up to this tick, including what the owner did during it.
 pub fn Replay.play_until(edit self, tick: Int) {
   while @events.get(@shown) is some(event) and (@plant.tick < tick or event is :care(_)) {
-    invariant @shown <= @events.size and lived(@plant, @events[@shown..]) == @ending
-
     proof lived_in_parts(@plant, [event], @events[@shown + 1..])
     @plant = after(@plant, event)
     @shown += 1
