@@ -148,3 +148,37 @@ test "a power cut in the middle of a save leaves the old vine or the new one" wi
     expect stakes == ['┃', ' ', ' '] or stakes == [' ', ' ', '┃']
   })
 }
+
+// Puts the machine in a zone that's this far ahead of UTC, by writing the shortest TZif file.
+fn travel_to(hours: Int) {
+  var file = concat(["TZif", List.filled(32, u8(0))])
+  for number in [1, 4, hours * 3600] { file.put_be32(u32.wrap(number)) }
+  write_file("/etc/localtime", concat([file, "\0\0ZZZ\0"]))
+}
+
+test "a vine is planted by the owner's clock" with scenarios {
+  scenarios.run(main, autostart: false, () => {
+    // It's nine in the morning, UTC.
+    (hours, part_of_day) = each((0, "morning"), (5, "afternoon"), (9, "evening"), (-5, "night"))
+    travel_to(hours)
+    vine = open()
+    expect shows(vine, "{part_of_day} ·")
+    expect screen(vine).contains("☼") == (part_of_day != "night")
+  })
+}
+
+test "a vine keeps the clock that it was planted by, wherever it's opened" with scenarios {
+  scenarios.run(main, autostart: false, () => {
+    travel_to(5)
+    quit(open())
+    write_file("twin/vine.pot", read_file_bytes("pot/vine.pot") else panic("it wasn't saved"))
+    move_clock(48h)
+    quit(open())
+
+    travel_to(each(-5, 0, 9))
+    abroad = open("--home twin")
+    expect shows(abroad, "afternoon ·")
+    quit(abroad)
+    expect read_file_bytes("twin/vine.pot") == read_file_bytes("pot/vine.pot")
+  })
+}
