@@ -31,6 +31,32 @@ test "when there's only enough for one tip, the one in the better light gets it"
   expect plant.tips.map(tip => (tip.id, tip.length)) == [(1, 1), (0, 0)]
 }
 
+test "a tip grows a piece of stem every 75 minutes at best, by night too" {
+  var plant = grown(room.study, 1, 0)
+  live(edit plant, 5 * hour)
+  expect plant.daylight() == 0
+  first = plant.tips.first_where(tip => tip.id == 0) else panic("it stopped")
+  expect first.length == 1 + 4 and first.last_grew * ticks.tick_seconds == 4 * 75 * 60
+}
+
+test "a tip that has gone unfed for two days is dropped" {
+  var plant = grown(room.study, 1, 0)
+  plant.tips[0].last_grew = 3 - 2 * ticks.day
+  live(edit plant, 2)
+  expect plant.tips.size == 1
+  live(edit plant, 1)
+  expect plant.tips.is_empty()
+}
+
+test "pinching a bud that hasn't grown removes it, and wakes no others" {
+  var plant = grown(room.study, 1, ticks.day)
+  plant.pinch(0)
+  before = plant.tips
+  bud = before.last() else panic("no bud woke")
+  plant.pinch(bud.id)
+  expect bud.length == 0 and plant.tips == before[..before.size - 1]
+}
+
 test "pinching a tip stops it, and two shoots grow from behind it" {
   var plant = grown(gallery(" ", ":"), 1, ticks.day)
   plant.tips.retain(tip => tip.id == 0)
@@ -60,6 +86,18 @@ test "a stake drops onto what's under it, and can't be put through a shelf" {
   plant.move_stake(1, each(Cell { column: 30, row: 15 }, Cell { column: 80, row: 9 }))
   plant.move_stake(2, Cell { column: 50, row: 8 })
   expect plant == before
+}
+
+test "a stem takes hold of a stake that lands against it, and keeps its hold on a shelf" {
+  var plant = grown("!{" ".repeat(20)}:\n!  @\n" + "=".repeat(22), 1, 0)
+  for parent in 1..=5 { expect plant.vine.extend(parent, geometry.right, 0) }
+  shelf = Cell { column: 4, row: 2 }
+  plant.vine.set_hold(2, shelf.center())
+
+  foot = Cell { column: 7, row: 1 }
+  plant.move_stake(0, foot)
+  expect plant.vine.nodes.map(node => node.hold?.cell())
+    == [none, none, shelf, none, none, foot, none]
 }
 
 test "a stem slumps when its stake is taken away" {
