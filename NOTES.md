@@ -27,7 +27,8 @@
 - Only a stem's loose end sags. A span that's held at both ends keeps its shape.
 - A leaf lasts from 8 days in the dark to three weeks in full sun, and yellows on its last day. The
   last two never fall. A stem with no leaf or tip at its end dies back.
-- The larger the vine, the less it can gather, so it levels off at about a thousand pieces of stem.
+- The larger the vine, the less it can gather, so it levels off after a month. In the built-in room
+  that's at about 590 pieces of stem, and it wanders between about 400 and 750.
 - Pinching a bud that hasn't grown yet removes it, and wakes no others.
 - A stake that's put down drops onto what's below. It can't be put down through anything solid.
 - A vine that's less than a week old has a shorter replay, at the same speed.

@@ -5,6 +5,10 @@ import ./vine { Leaf, Vine, renumbered }
 
 // How many ticks a leaf has left. It lasts from 8 days in the dark to three weeks in full sun.
 pub fn time_left(leaf: Leaf, tick: Int) -> Int {
+  claim 8 * day <= tick + result - leaf.born < 21 * day
+  claim if leaf.light == 0 { tick + result - leaf.born < 11 * day }
+  claim if leaf.light == 1000 { tick + result - leaf.born >= 18 * day }
+
   vigor = leaf.born * 37 % (3 * day)
   leaf.born + 8 * day + vigor.abs() + 10 * day * leaf.light / 1000 - tick
 }

@@ -8,6 +8,15 @@ test "a shaded leaf falls before a sunny one" {
   expect time_left(Leaf { born: 0, light: 800 }, 12 * day) > 0
 }
 
+test "a leaf falls when its time is up, and not before" {
+  var vine = Vine.new(room.parse("@  :"), day)
+  expect vine.extend(1, right, 0) and vine.unfurl(2, Leaf { born: 0, light: 0 })
+  shed_old_leaves(edit vine, 8 * day - 1)
+  expect vine.leaf_count() == 3
+  shed_old_leaves(edit vine, 8 * day)
+  expect vine.nodes.map(node => node.leaf is not none) == [true, true, false]
+}
+
 test "the last two leaves never fall" {
   var vine = Vine.new(room.parse("@  :"), 0)
   expect vine.extend(1, right, 0) and vine.unfurl(2, Leaf { born: 0, light: 0 })
@@ -27,11 +36,15 @@ test "a bare stem dies back to its fork, and the tip on the other branch keeps i
   expect vine.nodes.map(node => node.parent) == [0, 0, 1, 2, 3]
 }
 
-test "after months, the vine is still growing, and hasn't swamped the room" {
-  var plant = grown(room.study, each(1, 2), 4 * week)
+test "after months, the vine is still growing, and has leveled off at about 590 pieces" {
+  set_time_limit(120s)
+  var plant = grown(room.study, each(1, 2), 4 * week), sizes = List<Int>()
   for _ in 0..8 {
     live(edit plant, week)
-    expect 400 <= plant.vine.nodes.size <= 1200 and plant.vine.leaf_count() >= 100
+    expect 400 <= plant.vine.nodes.size <= 750 and plant.vine.leaf_count() >= 100
     expect plant.vine.nodes.count(node => plant.tick - node.born < week) >= 100
+    sizes.push(plant.vine.nodes.size)
   }
+
+  expect 540 <= sizes.sum() / sizes.size <= 640
 }

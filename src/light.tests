@@ -16,6 +16,13 @@ test "it's dark from eight in the evening until six in the morning" (seed: Int, 
   expect daylight(seed, midnight + noon) == 10 * weather(seed, midnight).percent
 }
 
+test "each vine has its own weather, of all three kinds, which lasts the day" {
+  month = List.filled_by(30, days => weather(1, days * day))
+  expect Weather.all.all(kind => month.has(kind))
+  expect month == List.filled_by(30, days => weather(1, days * day + day - 1))
+  expect month != List.filled_by(30, days => weather(2, days * day))
+}
+
 test "the sun crosses the window in an arc" {
   window = room.parse(" :::::\n :::::\n@:::::")
   expect sun(window, 6 * hour) == Cell { column: 1, row: 2 }

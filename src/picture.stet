@@ -159,15 +159,15 @@ fn Picture.draw_leaves(edit self, plant: Plant) {
     leaf = node.leaf else continue
     at = blade(@room, node, leaf)
     age = plant.tick - leaf.born
-    grown = palette.shaded_leaf.toward(palette.bright_leaf, leaf.light, 600)
     glyph = if age < day / 4 { '•' } else if at.y > node.at.y + dot { '♥' } else { '♠' }
-    green = palette.young_leaf.toward(grown, age, 2 * day)
-    @put_glyph(
-      at.cell(),
-      glyph,
-      palette.dying_leaf.toward(green, aging.time_left(leaf, plant.tick), day),
-    )
+    @put_glyph(at.cell(), glyph, leaf_color(leaf, plant.tick))
   }
+}
+
+fn leaf_color(leaf: Leaf, tick: Int) -> Rgb {
+  grown = palette.shaded_leaf.toward(palette.bright_leaf, leaf.light, 600)
+  green = palette.young_leaf.toward(grown, tick - leaf.born, 2 * day)
+  palette.dying_leaf.toward(green, aging.time_left(leaf, tick), day)
 }
 
 // Where a leaf is drawn. Its stalk is on one side of the stem or the other, unless a shelf is

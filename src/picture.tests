@@ -15,3 +15,10 @@ test "nothing is ever drawn over a shelf" {
   picture = draw(grown(room.study, each(1..4), 2 * week)).text()
   expect picture.count("═") == room.study.count("=") and picture.contains("♠")
 }
+
+test "a leaf yellows on its last day" {
+  leaf = Leaf { born: 0, light: 0 }
+  expect leaf_color(leaf, 7 * day) == palette.shaded_leaf
+  expect palette.shaded_leaf.red < leaf_color(leaf, 7 * day + hour).red < palette.dying_leaf.red
+  expect leaf_color(leaf, 8 * day) == palette.dying_leaf
+}
