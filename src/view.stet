@@ -26,7 +26,7 @@ pub fn show(edit app: App, tick: Int, progress: Int) {
   ui.label(status(app))
   ui.key_help()
   match app.mode {
-    :watching => watching_keys(edit app)
+    :watching => watching_keys(edit app, tick)
     :pinching(_) => pinching_keys(edit app, tick)
     :carrying(_, _) => carrying_keys(edit app, tick)
     :replaying(showing) => replaying_keys(edit app, showing.is_paused)
@@ -64,10 +64,14 @@ fn paste(drawn: tui.Frame, left: Int, top: Int, edit frame: tui.Frame) {
   }
 }
 
-fn watching_keys(edit app: App) {
+fn watching_keys(edit app: App, tick: Int) {
   if ui.is_pressed(:char('p'), help: "pinch a tip") { app.choose_tip(0) }
   if ui.is_pressed(:char('s'), help: "move a stake") { app.choose_stake() }
-  if ui.is_pressed(:char('r'), help: "replay the week") { app.start_replay(ui.elapsed()) }
+  if ui.is_pressed(:char('r'), help: "replay the week") {
+    // The machine may have slept since the last beat.
+    app.keep_up(tick)
+    app.start_replay(ui.elapsed())
+  }
 }
 
 fn replaying_keys(edit app: App, is_paused: Bool) {

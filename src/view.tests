@@ -135,6 +135,51 @@ test "nothing is done to the vine in its past" {
     and desk.app.diary.events.all(event => event is :tick)
 }
 
+test "a replay doesn't start until the vine has caught up" {
+  var desk = Desk()
+  desk.tick += 3 * week
+  _ = desk.wait(1s)
+  expect desk.press("r").contains("Catching up") and desk.app.mode is :watching
+  for _ in 0..2 { _ = desk.wait(40ms) }
+  expect desk.press("r").contains("Replay ┄") and desk.app.shown().tick == desk.tick - week
+}
+
+test "a replay that's asked for just as the machine wakes doesn't show a week long gone" {
+  var desk = Desk()
+  desk.tick += 3 * week
+  expect desk.press("r").contains("Catching up") and desk.app.mode is :watching
+}
+
+test "while the clock is behind the vine, what the owner does still takes effect" {
+  var desk = Desk()
+  desk.tick -= hour
+  _ = desk.wait(1s)
+  (keys, notice) = each(("p\r", "Pinched"), ("sk\r", "in place"), ("r", "Replay"))
+  expect desk.press(keys).contains(notice) and desk.app.diary.now.tick == first_noon
+}
+
+test "the stake that's put down is the one that was picked up" {
+  var desk = Desk()
+  (keys, index) = each(("sl\r", 0), ("ssl\r", 1), ("sssl\r", 0))
+  var expected = copy desk.app.diary.now.stakes
+  expected[index].foot.column += 1
+  _ = desk.press(keys)
+  expect desk.app.diary.now.stakes == expected
+}
+
+test "the right arrow takes the tips from left to right" {
+  var desk = older_desk(), places = List<Int>()
+  _ = desk.press("p")
+  for _ in desk.app.diary.now.tips.map(tip => tip.id) {
+    places.push(desk.app.chosen_cell()?.column else panic("no tip is chosen"))
+    _ = desk.press("l")
+  }
+
+  // Going once around, there's just one step back to the left.
+  steps = List.filled_by(places.size, at => places[(at + 1) % places.size] - places[at])
+  expect steps.count(step => step > 0) >= 2 and steps.count(step => step < 0) == 1
+}
+
 test "whatever is pressed, the thing in hand is in the room" (choices: [u8; 30]) {
   set_time_limit(120s)
   var desk = Desk(40, 12)
@@ -166,6 +211,15 @@ test "r replays the week in a minute, and changes nothing" {
   expect desk.wait(30s).contains("Day 11, night") and desk.app.shown().tick == desk.tick - week / 2
   expect desk.wait(29s).contains("Replay ━")
   expect desk.wait(1s).contains("that's today") and desk.app.diary == before
+}
+
+test "a younger vine has a shorter replay, at the same speed" {
+  var desk = Desk()
+  desk.tick += week / 2
+  _ = desk.wait(1s)
+  _ = desk.press("r")
+  expect desk.wait(15s).contains("Replay") and desk.app.shown().tick == first_noon + week / 4
+  expect desk.wait(15s).contains("that's today")
 }
 
 test "a replay can be paused or left, and the vine grows on behind it" {
