@@ -8,6 +8,8 @@
 - It doesn't say whose "real day" it is. The sun is up from 6:00 to 20:00 all year, by the UTC offset
   at planting. It doesn't follow summer time or travel, since the vine would then depend on when the
   program happened to be open.
+- A missing `vine.pot` is taken to mean "start again", as README.md says, though a disk repair could
+  also remove it. So the spare isn't used then, but it's kept as `earlier-….pot`.
 
 ## Rules that must always hold
 1. My vine grows the same whether I leave the program open or it catches up later.
@@ -37,6 +39,8 @@
 - If the clock goes back, the vine waits for it. What the owner does meanwhile still takes effect.
 - A vine stays in the room where it was planted, even if the drawing's file changes. `--room` with a
   different drawing is refused.
+- Every save writes the spare and then the file. Both are in one folder, so they don't outlast the
+  disk. If neither can be read, the program refuses to start, and leaves both alone.
 - A vine can be open in one terminal at a time.
 - The file holds the vine of a week ago and the events since, so a release that changes how it grows
   also regrows its last week.

@@ -47,7 +47,9 @@ It's best in a terminal of at least 80 by 24, with a font that has braille.
 | `q` | Quit. |
 
 The vine is kept in `~/.local/state/vine`, or under `$XDG_STATE_HOME` if that's set. `--home FOLDER`
-keeps another one somewhere else. To start again, delete `vine.pot` there.
+keeps another one somewhere else. If `vine.pot` there is ever damaged, the program carries on from
+`vine.spare`, and keeps the damaged file as `damaged-….pot`. To start again, delete `vine.pot`. The
+last vine is then kept as `earlier-….pot`, and you can have it back by renaming that to `vine.pot`.
 
 ## Drawing your own room
     cp rooms/study.txt mine.txt              # and edit it
@@ -80,4 +82,4 @@ rooms and over five years in the built-in one.
 
 Also only tested: light and shade, circling, winding, sagging, which shoots are fed, the picture, the
 keys, and that the vine survives a power cut, a full disk and a second copy of the program. A damaged
-file is caught by a checksum when it's read, and is left alone.
+file is caught by a checksum when it's read.

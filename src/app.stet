@@ -42,7 +42,7 @@ pub type App {
   pub readonly save_failed: Bool = false,
 }
 
-pub fn App.new(take diary: Diary) -> App { App { diary } }
+pub fn App.new(take diary: Diary, notice: Str = "") -> App { App { diary, notice } }
 
 // The plant to draw. The real one goes on growing behind a replay.
 pub fn App.shown(self) -> read Plant {

@@ -86,27 +86,34 @@ fn lock_home(home: Path) -> io.Lock {
   }
 }
 
-fn find_or_plant(home: Path, room_file: cli.File?) -> Pot {
+// Also returns what to tell the owner.
+fn find_or_plant(home: Path, room_file: cli.File?) -> (Pot, Str) {
   drawn = read_room(room_file)
   found = pot.load(home) catch e {
     fail Failure {
       message: match e {
-        pot.Damaged(_) => "{pot.file_in(home).display()} is damaged, or is from a later version. It's been left alone"
-        io.Error(reason) => "can't read the vine: {reason}"
+        pot.Damaged(_) => "{pot.file_in(home).display()} is damaged, or is from a later version, and has no good spare. It's been left alone"
+        io.Error(reason) => "can't open the vine: {reason}"
       },
     }
   }
 
-  if found is some(planted) {
-    if room_file is not none and planted.diary.now.vine.room != drawn {
-      fail Failure {
-        message: "the vine is growing in another room. To plant a second one, add --home FOLDER",
-      }
-    }
-
-    return planted
+  (planted, notice) = match take found {
+    :nothing => return (plant_cutting(drawn), "")
+    :sound(saved) => (saved, "")
+    :rescued(saved) => (saved, "The vine's file was damaged, so its spare was used.")
   }
 
+  if room_file is not none and planted.diary.now.vine.room != drawn {
+    fail Failure {
+      message: "the vine is growing in another room. To plant a second one, add --home FOLDER",
+    }
+  }
+
+  (planted, notice)
+}
+
+fn plant_cutting(take drawn: Room) -> Pot {
   utc_offset = local_utc_offset()
   cutting = Plant.new(drawn, new_seed(), ticks.at(Clock.now(), utc_offset) - head_start)
   Pot { utc_offset, diary: Diary.new(cutting) }
@@ -153,8 +160,8 @@ fn run(options: Options) -> ui.Ending {
 
   home = home_folder(options.home)
   _lock = lock_home(home)
-  Pot { utc_offset, diary } = find_or_plant(home, options.room)
-  var app = App.new(diary)
+  (Pot { utc_offset, diary }, notice) = find_or_plant(home, options.room)
+  var app = App.new(diary, notice)
   app.keep_up(ticks.at(Clock.now(), utc_offset))
   ending = run_on_screen(home, utc_offset, edit app)
   save(home, utc_offset, edit app)

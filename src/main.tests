@@ -1,7 +1,7 @@
 // These tests run the real main on a simulated machine, so waiting takes no time.
 import server/scenarios {
   CommandResult, HostProcess, becomes_true, move_clock, power_loss, read_file, read_file_bytes,
-  run_command, set_disk_fault, start_command, write_file,
+  remove_file, run_command, set_disk_fault, start_command, write_file,
 }
 
 fn screen(copy_of_vine: HostProcess) -> Text {
@@ -56,11 +56,88 @@ test "a second copy is turned away, and the first carries on" with scenarios {
   })
 }
 
-test "a damaged file is left alone" with scenarios {
+test "a damaged file that has no spare is left alone" with scenarios {
   scenarios.run(main, autostart: false, () => {
     write_file("pot/vine.pot", "shopping list")
     expect refuses("--home pot", "is damaged")
     expect read_file("pot/vine.pot") == "shopping list"
+  })
+}
+
+// Plants a vine, moves its second stake and quits. Returns what was saved.
+fn tend_a_vine() -> List<u8> {
+  vine = open()
+  vine.type_text("sskll\r")
+  expect shows(vine, "in place")
+  quit(vine)
+  read_file_bytes("pot/vine.pot") else panic("it wasn't saved")
+}
+
+fn stake_has_moved(vine: HostProcess) -> Bool {
+  screen(vine).lines()[20].char_list()[46..49] == [' ', ' ', '┃']
+}
+
+// The contents of the files in the vine's folder whose names start this way.
+fn files_named(start: Str) -> List<List<u8>> {
+  scenarios.main_host()
+    .edit_disk(
+      (edit disk) => disk.files.filter_map((path, contents) => if path.contains("pot/{start}") {
+        copy contents
+      } else {
+        none
+      })
+    )
+}
+
+type Damage = flipped_bit | cut_short | emptied | zeroed
+
+fn damaged(contents: [u8], damage: Damage) -> List<u8> {
+  middle = contents.size / 2
+  match damage {
+    :flipped_bit => concat([contents[..middle], [contents[middle] ^ 4], contents[middle + 1..]])
+    :cut_short => copy contents[..middle]
+    :emptied => []
+    :zeroed => List.filled(contents.size, u8(0))
+  }
+}
+
+test "a damaged file loses nothing, and is mended from its spare" with scenarios {
+  scenarios.run(main, autostart: false, () => {
+    saved = tend_a_vine()
+    broken = damaged(saved, each(Damage.all))
+    write_file("pot/vine.pot", broken)
+    vine = start_command("--home pot", has_terminal: true)
+    expect shows(vine, "its spare was used") and stake_has_moved(vine)
+    expect becomes_true(1s, () => files_named("vine.") == [saved, saved])
+    expect files_named("damaged-") == [broken]
+  })
+}
+
+test "a damaged spare is mended from the file" with scenarios {
+  scenarios.run(main, autostart: false, () => {
+    saved = tend_a_vine()
+    write_file("pot/vine.spare", damaged(saved, each(Damage.all)))
+    expect stake_has_moved(open())
+    expect becomes_true(1s, () => files_named("vine.") == [saved, saved])
+  })
+}
+
+test "if the spare is damaged too, both are left alone" with scenarios {
+  scenarios.run(main, autostart: false, () => {
+    broken = damaged(tend_a_vine(), each(Damage.all))
+    for name in ["vine.pot", "vine.spare"] { write_file("pot/{name}", broken) }
+    expect refuses("--home pot", "no good spare") and files_named("") == [broken, broken]
+  })
+}
+
+test "deleting the file starts again, and the earlier vine can still be had back" with scenarios {
+  scenarios.run(main, autostart: false, () => {
+    saved = tend_a_vine()
+    remove_file("pot/vine.pot")
+    second = open()
+    expect not stake_has_moved(second)
+    quit(second)
+    expect files_named("earlier-") == [saved]
   })
 }
 
@@ -131,7 +208,7 @@ test "what the owner did survives a power cut" with scenarios {
     expect shows(vine, "in place")
     scenarios.wait(1s)
     power_loss()
-    expect screen(open()).lines()[20].char_list()[46..49] == [' ', ' ', '┃']
+    expect stake_has_moved(open())
   })
 }
 
@@ -141,7 +218,7 @@ test "a power cut in the middle of a save leaves the old vine or the new one" wi
     scenarios.wait(1s)
     set_disk_fault(:slow(100ms), optional: true)
     vine.type_text("sskll\r")
-    scenarios.wait(50ms + 100ms * each(0..8))
+    scenarios.wait(50ms + 100ms * each(0..16))
     power_loss()
     set_disk_fault(:ok)
     stakes = copy screen(open()).lines()[20].char_list()[46..49]

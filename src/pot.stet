@@ -1,6 +1,6 @@
 // The file that keeps the vine between runs. It holds the plant as it was a week ago and the events
 // since, from which the present is grown again. So only planting and the owner's care have to be
-// saved at once.
+// saved at once. A spare file holds the same, in case the first is damaged.
 import bytes { Bytes }
 import crc
 import io
@@ -34,12 +34,47 @@ fn decode(contents: [u8]) -> Pot? {
 
 pub fn file_in(folder: Path) -> Path { "{folder}/vine.pot" }
 
-// Returns none if nothing has been planted there.
-pub fn load(folder: Path) -> Pot? {
-  contents = io.read(file_in(folder)) catch io.Error { reason: :missing, .. } { return none }
-  decode(contents) else fail Damaged {}
+fn spare_in(folder: Path) -> Path { "{folder}/vine.spare" }
+
+// A vine is `rescued` if its file was damaged, and it came from the spare.
+pub type Found = nothing | sound(Pot) | rescued(Pot)
+
+// Deleting the file is how the owner starts again, so the spare doesn't stand in for a missing one.
+// Whatever is passed over is kept under another name, since the next save would replace it.
+pub fn load(folder: Path) -> Found {
+  contents = read_if_there(file_in(folder))
+  if contents is some(present) and decode(present) is some(pot) { return :sound(pot) }
+
+  spare = read_if_there(spare_in(folder))
+  damaged = contents else {
+    if spare is some(earlier) { keep(folder, "earlier", earlier) }
+    return :nothing
+  }
+
+  pot = decode(spare else []) else fail Damaged {}
+  keep(folder, "damaged", damaged)
+  :rescued(pot)
 }
 
+// A file that a failing disk can't give back counts as one that has lost its contents.
+fn read_if_there(path: Path) -> List<u8>? {
+  io.read(path) catch e {
+    match e.reason {
+      :missing => return none
+      :other => List<u8>()
+      else => fail e
+    }
+  }
+}
+
+// The name comes from the contents, so that one that's kept doesn't replace another.
+fn keep(folder: Path, label: Str, contents: [u8]) {
+  io.save("{folder}/{label}-{crc.crc32(0, contents).hex(8)}.pot", contents)
+}
+
+// The spare is written first, so that it's never older than the file that it stands in for.
 pub fn save(folder: Path, utc_offset: Int, diary: Diary) {
-  io.save(file_in(folder), encode(utc_offset, diary))
+  contents = encode(utc_offset, diary)
+  io.save(spare_in(folder), contents)
+  io.save(file_in(folder), contents)
 }

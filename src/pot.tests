@@ -1,3 +1,4 @@
+import system { FakeDisk }
 import ./geometry { Cell }
 import ./helpers { grown }
 import ./room
@@ -25,4 +26,56 @@ test "a file that's changed or cut short is refused" (at: u16, flip: u8) {
   expect decode(contents[..place]) is none
   contents[place] ^= flip
   expect (decode(contents) is none) == (flip != 0)
+}
+
+with Fs, Disk, FileInfo, FileControl = FakeDisk.new()
+
+test "whenever the power fails in a save, the vine is the old or the new, even after damage" {
+  (before, after) = (tended(0), tended(1))
+  io.make_folders("home")
+  save("home", 0, before)
+  Disk.power_loss_after = each(0..16)
+  is_saved = {
+    save("home", 0, after)
+    true
+  } catch _ {
+    false
+  }
+
+  Disk.restart(each(0..4))
+
+  :sound(found) = load("home") else panic("the file was lost")
+  expect found.diary == after or (found.diary == before and not is_saved)
+
+  // The spare may be ahead of the file, but never behind it.
+  io.save("home/vine.pot", "rot")
+  :rescued(spare) = load("home") else panic("the spare was lost")
+  expect spare == found or spare.diary == after
+}
+
+test "whenever the power fails in a rescue, the vine is still there" {
+  diary = tended(0)
+  io.make_folders("home")
+  save("home", 0, diary)
+  io.save("home/vine.pot", "rot")
+  Disk.power_loss_after = each(0..24)
+  {
+    _ = load("home")
+    save("home", 0, diary)
+  } catch _ {}
+
+  Disk.restart(each(0..4))
+
+  expect load("home") is :sound(pot) | :rescued(pot) and pot.diary == diary
+  expect Fs.files.any((_, contents) => contents == "rot".bytes)
+}
+
+test "a file that the disk can't read is rescued, but one that's only forbidden isn't passed over" {
+  diary = tended(0)
+  io.make_folders("home")
+  save("home", 0, diary)
+  Fs.read.answer_next(:failed(:other))
+  expect load("home") == :rescued(Pot { utc_offset: 0, diary })
+  Fs.read.answer_next(:failed(:denied))
+  expect load("home") fails io.Error { reason: :denied, .. }
 }
