@@ -183,6 +183,78 @@ test "Ctrl-C isn't a success, but the vine is saved" with scenarios {
   })
 }
 
+test "what couldn't be saved at the time is saved on the way out, however it ends" with scenarios {
+  scenarios.run(main, autostart: false, () => {
+    vine = open()
+    scenarios.wait(1s)
+    set_disk_fault(:full)
+    vine.type_text("sskll\r")
+    expect shows(vine, "Can't save")
+    set_disk_fault(:ok)
+    match each(0..4) {
+      0 => vine.type_text("q")
+      1 => vine.type_text("\x03")
+      2 => vine.signal(:term)
+      else => vine.signal(:hup)
+    }
+
+    expect vine.wait_for_exit(1s) is not none and stake_has_moved(open())
+  })
+}
+
+test "quitting isn't a success if the vine can't be saved, and the last save is kept"
+    with scenarios {
+  scenarios.run(main, autostart: false, () => {
+    saved = tend_a_vine()
+    vine = open()
+    scenarios.wait(1s)
+    set_disk_fault(:full)
+    vine.type_text("p\rq")
+    expect vine.wait_for_exit(10s) == 1 and files_named("vine.") == [saved, saved]
+  })
+}
+
+test "growth is saved once a day" with scenarios {
+  scenarios.run(main, autostart: false, () => {
+    _ = open()
+    scenarios.wait(1s)
+    before = read_file_bytes("pot/vine.pot")
+    move_clock(23h)
+    scenarios.wait(2s)
+    expect read_file_bytes("pot/vine.pot") == before
+    move_clock(1h)
+    expect becomes_true(2s, () => read_file_bytes("pot/vine.pot") != before)
+  })
+}
+
+test "the vine is looked for where earlier runs left it" with scenarios {
+  (settings, file) = each(
+    (["HOME=/me", "TZ=UTC"], "/me/.local/state/vine/vine.pot"),
+    (["HOME=/me", "XDG_STATE_HOME=/state"], "/state/vine/vine.pot"),
+  )
+
+  scenarios.run(main, autostart: false, settings: settings, () => {
+    quit(open(""))
+    expect read_file_bytes(file) is not none
+  })
+}
+
+test "two vines that are planted together aren't twins" with scenarios {
+  scenarios.run(main, autostart: false, () => {
+    for home in ["pot", "other"] { quit(open("--home {home}")) }
+    expect read_file_bytes("pot/vine.pot") != read_file_bytes("other/vine.pot")
+  })
+}
+
+test "of three copies that start together, just one opens the vine" with scenarios {
+  scenarios.run(main, autostart: false, () => {
+    copies = List.filled_by(3, _ => start_command("--home pot", has_terminal: true))
+    scenarios.wait(2s)
+    expect copies.count(vine => vine.exit_code() == 1) == 2
+    expect copies.count(vine => screen(vine).contains("energy")) == 1
+  })
+}
+
 test "a preview prints the room, and plants nothing" with scenarios {
   scenarios.run(main, autostart: false, () => {
     result = run_command("--home pot --preview 5")

@@ -20,6 +20,17 @@ test "a saved vine comes back exactly, with its week" {
   expect decode(encode(-3600, diary)) == Pot { utc_offset: -3600, diary }
 }
 
+// The first release saved this, nine hours east of UTC. Owners have files like it, so don't remake
+// it.
+const first_release: [u8] = embed "golden/first_release.pot"
+
+test "a vine from the first release still opens" {
+  Pot { utc_offset, diary } = decode(first_release) else panic("it was refused")
+  expect utc_offset == 9 * 3600 and diary.now.tick - diary.now.planted == 3 * day
+  expect diary.now.stakes[1].foot == Cell { column: 48, row: 20 }
+  expect diary.events.last() is some(:care(:pinch(_)))
+}
+
 test "a file that's changed or cut short is refused" (at: u16, flip: u8) {
   var contents = encode(0, tended(0))
   place = at % contents.size
