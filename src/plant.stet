@@ -9,7 +9,9 @@ import ./sag { sag }
 import ./support { Supports }
 import ./ticks { hour }
 import ./tip { Tip, promise }
-import ./vine { Leaf, Vine, leaf_cost, stem_cost }
+import ./vine {
+  Leaf, Vine, cost_of_growth, has_only_aged, has_only_grown, leaf_cost, leaves_on, stem_cost,
+}
 import ./geometry { Cell }
 
 // The least time that a tip takes to grow a node.
@@ -26,6 +28,14 @@ pub type Plant {
   pub readonly stakes: List<Stake>,
   next_tip_id: Int,
 }
+  claim every method {
+    @vine.room == old @vine.room and @seed == old @seed and @planted == old @planted
+  }
+  claim every method { leaves_on(@vine.nodes) >= min(leaves_on(old @vine.nodes), 2) }
+  // Nothing but a whole tick brings in energy, and nothing else grows without paying.
+  claim every method except [live_one_tick] {
+    cost_of_growth(old @vine.nodes, @vine.nodes) <= old @vine.stored - @vine.stored
+  }
 
 pub Plant is Bytes
 
@@ -38,18 +48,43 @@ pub fn Plant.new(take room: Room, seed: Int, tick: Int) -> Plant {
 pub fn Plant.daylight(self) -> vine.Light { light.daylight(@seed, @tick) }
 
 pub fn Plant.live_one_tick(edit self) {
-  @tick += 1
-  is_on_the_hour = @tick % hour == 0
-  if is_on_the_hour {
-    aging.shed_old_leaves(edit @vine, @tick)
-    aging.die_back(edit @vine, edit @tips)
-    if @daylight() > 0 { light.shine_on(edit @vine, @tick) }
-  }
+  // Growth is measured from the aged vine, so what has just fallen doesn't hide any of it. It's all
+  // paid for from what was stored before, and one harvest.
+  spec aged = (old self).aged().vine
+  claim has_only_aged(old @vine, aged)
+  claim @vine.nodes.size >= aged.nodes.size and leaves_on(@vine.nodes) >= leaves_on(aged.nodes)
+  claim cost_of_growth(aged.nodes, @vine.nodes) + @vine.stored
+    <= old @vine.stored + aged.harvest(@daylight())
 
+  @age()
   @vine.gather(@daylight())
+  @grow()
+}
+
+// Moves on to the next tick. On the hour, what's old falls, and the leaves take in the light.
+fn Plant.age(edit self) {
+  claim @tick == old @tick + 1 and has_only_aged(old @vine, @vine)
+
+  @tick += 1
+  if @tick % hour != 0 { return }
+  aging.shed_old_leaves(edit @vine, @tick)
+  aging.die_back(edit @vine, edit @tips)
+  if @daylight() > 0 { light.shine_on(edit @vine, @tick) }
+}
+
+// The same, in a form that a claim can call.
+fn Plant.aged(self) -> Plant {
+  var plant = self
+  plant.age()
+  plant
+}
+
+fn Plant.grow(edit self) {
+  claim @tick == old @tick and has_only_grown(old @vine, @vine)
+
   for edit tip in @tips { tip.search(edit @vine, @stakes, @tick) }
   if @tick % 3 == 0 { @feed_tips() }
-  if is_on_the_hour { @spend_surplus() }
+  if @tick % hour == 0 { @spend_surplus() }
   sag(edit @vine, @stakes)
 }
 
@@ -58,16 +93,22 @@ pub fn Plant.live_one_tick(edit self) {
 fn Plant.can_spare(self, rank: Int) -> Bool { @vine.stored >= (rank + 1) * (stem_cost + leaf_cost) }
 
 fn Plant.feed_tips(edit self) {
+  claim has_only_grown(old @vine, @vine)
+
   canopy = Canopy.new(@vine)
   @tips.retain(tip => not tip.is_spent(@vine, canopy, @tick))
   @tips.sort_by(tip => -promise(@vine, canopy, tip.node))
   for rank in 0..@tips.size {
+    invariant has_only_grown(old @vine, @vine)
+
     is_rested = @tick - @tips[rank].last_grew >= growing_time
     if is_rested and @can_spare(rank) { @grow_tip(rank, canopy) }
   }
 }
 
 fn Plant.grow_tip(edit self, rank: Size, canopy: Canopy) {
+  claim has_only_grown(old @vine, @vine)
+
   edit tip = @tips[rank]
   heading = tip.steer(@vine, @stakes, canopy) else return
   if not @vine.extend(tip.node, heading, @tick) { panic("the way was open and paid for") }
@@ -76,11 +117,15 @@ fn Plant.grow_tip(edit self, rank: Size, canopy: Canopy) {
 }
 
 fn grow_leaf(edit vine: Vine, canopy: Canopy, node: Size, tick: Int) {
+  claim has_only_grown(old vine, vine)
+
   expected = canopy.light_at(vine.room, light.sun(vine.room, tick), vine.nodes[node].at.cell())
   if not vine.unfurl(node, Leaf { born: tick, light: expected }) { panic("the leaf was paid for") }
 }
 
 fn Plant.spend_surplus(edit self) {
+  claim has_only_grown(old @vine, @vine)
+
   var dice = random.stream(@seed + 1, @tick)
   canopy = Canopy.new(@vine)
   @renew_a_leaf(canopy, edit dice)
@@ -89,6 +134,8 @@ fn Plant.spend_surplus(edit self) {
 
 // A stem that still leads to a tip grows new leaves where it has become bare.
 fn Plant.renew_a_leaf(edit self, canopy: Canopy, edit dice: random.Rng) {
+  claim has_only_grown(old @vine, @vine)
+
   if not @can_spare(1) { return }
   var node = dice.choice(@tips)?.node else return
   var bare = List<Size>()
@@ -138,6 +185,8 @@ pub fn Plant.pinch(edit self, id: Int) {
 // Lets go of a stake with its foot in this cell. Nothing happens if it doesn't fit there. Stems
 // lose their hold on where it was, and take hold if they touch it where it lands.
 pub fn Plant.move_stake(edit self, index: Size, foot: Cell) {
+  claim @vine.stored == old @vine.stored and has_only_grown(old @vine, @vine)
+
   stake = @stakes.get(index) else return
   @stakes[index] = @vine.room.landing(Stake { ..stake, foot }) else return
   for at in 0..@vine.nodes.size {

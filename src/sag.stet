@@ -2,7 +2,7 @@
 import ./geometry { degree, full_turn, toward }
 import ./room { Stake }
 import ./support { Supports }
-import ./vine { Node, Pose, Vine, stem_length }
+import ./vine { Node, Pose, Vine, has_only_grown, stem_length }
 
 // A joint can bear the leverage of this many nodes held straight out.
 const longest_reach = 10
@@ -48,6 +48,8 @@ fn give(nodes: [Node], index: Size, load: Load) -> Int {
 // Lets every loose stem sink for one tick. Each moves by itself, so one that's stuck stops no
 // other.
 pub fn sag(edit vine: Vine, stakes: [Stake]) {
+  claim vine.stored == old vine.stored and has_only_grown(old vine, vine)
+
   carried = loads(vine.nodes)
   for first in 1..vine.nodes.size {
     is_loose_end = not carried[first].is_braced and carried[vine.nodes[first].parent].is_braced

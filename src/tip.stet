@@ -4,7 +4,7 @@ import ./light { Canopy }
 import ./room { Room, Stake }
 import ./support { Supports }
 import ./ticks
-import ./vine { Vine }
+import ./vine { Vine, has_only_grown }
 
 // How many dots long a tip's tendril is.
 pub const tendril_reach = 4
@@ -109,6 +109,8 @@ fn next_cell(cell: Cell, way: Int) -> Cell { cell.moved(toward(way, 1).x, toward
 
 // Moves the tip to the node that it has just grown, which holds on to anything that it touches.
 pub fn Tip.advance(edit self, edit vine: Vine, stakes: [Stake], tick: Int) {
+  claim vine.stored == old vine.stored and has_only_grown(old vine, vine)
+
   (@node, @last_grew, @length) = (vine.nodes.size - 1, tick, @length + 1)
   supports = Supports { room: vine.room, stakes }
   at = vine.nodes[@node].at

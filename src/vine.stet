@@ -48,10 +48,12 @@ pub type Vine { pub readonly room: Room, pub readonly nodes: List<Node>, pub rea
     @nodes[index].parent < index
       and can_join(@room, @nodes[@nodes[index].parent].at, @nodes[index].at)
   }
+  // The stems are always checked against the room that the vine was planted in.
+  claim every method { @room == old @room }
   // Whatever is added is paid for from the store, which only `gather` fills.
-  claim every method except [gather] {
-    @stored <= old @stored and worth(@nodes) - worth(old @nodes) <= old @stored - @stored
-  }
+  claim every method except [gather] { cost_of_growth(old @nodes, @nodes) <= old @stored - @stored }
+  // The last two leaves never fall.
+  claim every method { leaves_on(@nodes) >= min(leaves_on(old @nodes), 2) }
 
 pub data SavedVine { room: Room, nodes: List<Node>, stored: Size }
 
@@ -76,9 +78,28 @@ pub Vine is StandIn {
   }
 }
 
-// What it costs to grow these nodes and their leaves.
-pub spec fn worth(nodes: [Node]) -> Int {
-  nodes.size * stem_cost + nodes.count(node => node.leaf is not none) * leaf_cost
+pub spec fn leaves_on(nodes: [Node]) -> Int { nodes.count(node => node.leaf is not none) }
+
+// What the added stem and leaves cost. Losing some of one doesn't pay for any of the other.
+pub spec fn cost_of_growth(before: [Node], now: [Node]) -> Int {
+  max(now.size - before.size, 0) * stem_cost
+    + max(leaves_on(now) - leaves_on(before), 0) * leaf_cost
+}
+
+// Nothing has been lost, and the store is down by just what the growth cost.
+pub spec fn has_only_grown(before: Vine, now: Vine) -> Bool {
+  now.room == before.room
+    and now.nodes.size >= before.nodes.size
+    and leaves_on(now.nodes) >= leaves_on(before.nodes)
+    and now.stored == before.stored - cost_of_growth(before.nodes, now.nodes)
+}
+
+// Nothing has been added, the store is the same, and the last two leaves are still there.
+pub spec fn has_only_aged(before: Vine, now: Vine) -> Bool {
+  now.room == before.room
+    and now.nodes.size <= before.nodes.size
+    and min(leaves_on(before.nodes), 2) <= leaves_on(now.nodes) <= leaves_on(before.nodes)
+    and now.stored == before.stored
 }
 
 // Whether one piece of stem can run between two points. It's no longer than a cell, so the corners
@@ -169,6 +190,9 @@ pub fn Vine.branch(self, first: Size) -> List<Size> {
 pub fn Vine.harvest(self, daylight: Light) -> Int {
   claim if daylight == 0 or @leaf_count() == 0 { result == 0 }
 
+  // A leaf makes no more than 200, in full sun.
+  claim 0 <= result <= 200 * leaves_on(@nodes)
+
   @nodes.sum(node => node.light()) * daylight / 5000
 }
 
@@ -179,7 +203,7 @@ fn Node.light(self) -> Int {
 // Stores what the leaves make in one tick, as far as they have room. The more they make, the more
 // the pot's water holds them back, which keeps a grown vine from swamping the room.
 pub fn Vine.gather(edit self, daylight: Light) {
-  claim @nodes == old @nodes and @room == old @room
+  claim @nodes == old @nodes
   claim @stored <= old @stored + @harvest(daylight)
   claim @stored <= @leaf_count() * leaf_capacity
 
