@@ -4,12 +4,19 @@
 import ./geometry { Cell }
 import ./plant { Plant }
 import ./ticks { week }
+import ./vine { cost_of_growth, leaves_on }
 
 pub type Care = pinch(tip: Int) | move_stake(stake: Size, foot: Cell)
 pub type Event = tick | care(Care)
 
 pub fn after(take before: Plant, event: Event) -> Plant {
   claim result.tick == old before.tick + if event is :tick { 1 } else { 0 }
+  claim is_same_plant(old before, result)
+
+  // Only a tick brings in energy, and no more than its leaves could make in full sun.
+  claim cost_of_growth(old before.vine.nodes, result.vine.nodes) + result.vine.stored
+    <= old before.vine.stored
+      + if event is :tick { 200 * leaves_on(old before.vine.nodes) } else { 0 }
 
   var plant = before
   match event {
@@ -21,6 +28,14 @@ pub fn after(take before: Plant, event: Event) -> Plant {
   plant
 }
 
+// It's in the same room, has the same weather, and hasn't lost its last two leaves.
+pub spec fn is_same_plant(before: Plant, now: Plant) -> Bool {
+  now.vine.room == before.vine.room
+    and now.seed == before.seed
+    and now.planted == before.planted
+    and leaves_on(now.vine.nodes) >= min(leaves_on(before.vine.nodes), 2)
+}
+
 // `events` are what has happened since `start`, which is a week ago, or the planting if that's
 // later.
 pub type Diary {
@@ -29,6 +44,7 @@ pub type Diary {
   pub readonly now: Plant,
 }
   claim lived(@start, @events) == @now
+  claim every method { is_same_plant(old @now, @now) }
 
 // The plant that these events lead to.
 pub spec fn lived(start: Plant, events: [Event]) -> Plant? {
@@ -49,7 +65,10 @@ proof fn lived_in_parts(start: Plant, first: [Event], second: [Event]) {
 
 // The plant at this tick, if it's left alone.
 pub spec fn left_alone(plant: Plant, tick: Int) -> Plant? {
-  claim if result is some(later) { later.tick == max(tick, plant.tick) }
+  claim if result is some(later) {
+    later.tick == max(tick, plant.tick) and is_same_plant(plant, later)
+  }
+
   decreases max(tick - plant.tick, 0)
 
   if tick <= plant.tick { return plant }
@@ -61,9 +80,20 @@ pub fn Diary.new(take plant: Plant) -> Diary { Diary { start: plant, events: [],
 pub fn Diary.record(edit self, event: Event) {
   claim next(old @now, event) == @now
 
+  // The past isn't rewritten. What's over a week old is forgotten, and nothing newer.
+  spec all = old @events + [event]
+  claim @events.size <= all.size and @events == all[all.size - @events.size..]
+  claim lived(old @start, all[..all.size - @events.size]) == @start
+  claim @start.tick == max(old @start.tick, @now.tick - week)
+
   @now = after(@now, event)
   @events.push(event)
   while @now.tick - @start.tick > week {
+    invariant @events.size <= all.size and @events == all[all.size - @events.size..]
+    invariant lived(old @start, all[..all.size - @events.size]) == @start
+    invariant old @start.tick <= @start.tick <= max(old @start.tick, @now.tick - week)
+    invariant lived(@start, @events) == @now
+
     proof lived_in_parts(@start, @events[..1], @events[1..])
     @start = after(@start, @events.remove(0))
   }
@@ -72,6 +102,7 @@ pub fn Diary.record(edit self, event: Event) {
 // Lives until this tick. If the plant is already past it, because the clock was put back, it waits.
 pub fn Diary.catch_up(edit self, tick: Int) {
   claim left_alone(old @now, tick) == @now
+  claim if tick <= old @now.tick { self == old self }
 
   while @now.tick < tick {
     invariant left_alone(old @now, @now.tick) == @now
@@ -98,14 +129,17 @@ pub type Replay {
   pub readonly plant: Plant,
   events: List<Event>,
   shown: Size = 0,
-  ending: ProofOnly<Plant>,
+  pub readonly ending: ProofOnly<Plant>,
 }
   // What's still to be shown leads to the plant as it was when the replay began.
   claim @shown <= @events.size and lived(@plant, @events[@shown..]) == @ending
-  claim every method { @ending == old @ending }
+  claim every method { @ending == old @ending and @events == old @events }
 
 pub fn Diary.replay(self) -> Replay {
-  claim result.plant == @start and result.ending == @now
+  claim result.plant == @start
+    and result.events == @events
+    and result.shown == 0
+    and result.ending == @now
 
   Replay { plant: @start, events: @events, ending: proof_only(@now) }
 }
@@ -118,7 +152,15 @@ pub fn Replay.is_over(self) -> Bool {
 
 // Shows all that happened up to this tick, including what the owner did during it.
 pub fn Replay.play_until(edit self, tick: Int) {
+  claim old @shown <= @shown and lived(old @plant, @events[old @shown..@shown]) == @plant
+  claim @plant.tick <= max(old @plant.tick, tick)
+  claim @is_over() or (@plant.tick >= tick and @events[@shown] is :tick)
+
   while @events.get(@shown) is some(event) and (@plant.tick < tick or event is :care(_)) {
+    invariant old @shown <= @shown <= @events.size
+      and lived(old @plant, @events[old @shown..@shown]) == @plant
+    invariant lived(@plant, @events[@shown..]) == @ending
+
     proof lived_in_parts(@plant, [event], @events[@shown + 1..])
     @plant = after(@plant, event)
     @shown += 1
