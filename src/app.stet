@@ -1,6 +1,6 @@
 // What the owner is looking at, and what they can do. There are no ports here, so the caller says
 // what time it is.
-import ./diary { Care, Diary, Replay }
+import ./diary { Care, Diary, Replay, left_alone, next }
 import ./geometry { Cell }
 import ./plant { Plant }
 import ./room { Stake }
@@ -41,8 +41,18 @@ pub type App {
   saved_tick: Int? = none,
   pub readonly save_failed: Bool = false,
 }
+  // Looking, choosing, carrying and replaying leave the vine alone.
+  claim every method except [keep_up, confirm, tend] { @diary == old @diary }
+  // What the owner did waits to be saved until it has been.
+  claim every method except [mark_saved] {
+    if old @saved_tick is none { @saved_tick is none }
+  }
 
-pub fn App.new(take diary: Diary, notice: Str = "") -> App { App { diary, notice } }
+pub fn App.new(take diary: Diary, notice: Str = "") -> App {
+  claim result.diary == old diary and result.needs_saving()
+
+  App { diary, notice }
+}
 
 // The plant to draw. The real one goes on growing behind a replay.
 pub fn App.shown(self) -> read Plant {
@@ -52,9 +62,28 @@ pub fn App.shown(self) -> read Plant {
 // Grows the vine toward this tick. A long absence is made up a week at a time, so that the screen
 // and the keys keep working.
 pub fn App.keep_up(edit self, tick: Int) {
+  claim kept_up(old @diary.now, tick) == @diary.now and @lag == tick - @diary.now.tick
+  claim if old @mode is not :pinching(_) { @mode == old @mode }
+
   @diary.catch_up(min(tick, @diary.now.tick + week))
   @lag = tick - @diary.now.tick
   if @mode is :pinching(_) and @chosen_cell() is none { @finish("That tip has stopped growing.") }
+}
+
+// The plant after one call of `keep_up`.
+spec fn kept_up(plant: Plant, tick: Int) -> Plant? {
+  left_alone(plant, min(tick, plant.tick + week))
+}
+
+// Whenever the program looks at the clock, and whichever way that has moved, a vine that's the one
+// that would have grown unwatched is still that one afterward.
+pub proof fn keeping_up_changes_nothing(planted: Plant, seen: Plant, tick: Int) {
+  require left_alone(planted, seen.tick) == seen
+  claim if kept_up(seen, tick) is some(now) { left_alone(planted, now.tick) == now }
+
+  if kept_up(seen, tick) is some(now) {
+    diary.looking_in_changes_nothing(planted, seen.tick, now.tick)
+  }
 }
 
 // Growth is saved daily, which only shortens the next catching up.
@@ -116,6 +145,13 @@ pub fn App.carry(edit self, columns: Int, rows: Int) {
 // Pinches the chosen tip or puts the stake down. It's done at this tick and no earlier, so the vine
 // has to have caught up.
 pub fn App.confirm(edit self, tick: Int) {
+  claim kept_up(old @diary.now, tick) is some(present)
+    and if present.tick >= tick and care_asked(old @mode, present) is some(care) {
+      next(present, :care(care)) == @diary.now and @needs_saving()
+    } else {
+      @diary.now == present
+    }
+
   @keep_up(tick)
   if @lag > 0 { return }
   match @mode {
@@ -135,6 +171,15 @@ pub fn App.confirm(edit self, tick: Int) {
   }
 }
 
+// What Enter does to this plant, if anything.
+spec fn care_asked(mode: Mode, plant: Plant) -> Care? {
+  match mode {
+    :pinching(id) if plant.tips.any(tip => tip.id == id) => :pinch(id)
+    :carrying(index, stake) if plant.vine.room.fits(stake) => :move_stake(index, stake.foot)
+    else => none
+  }
+}
+
 fn App.tend(edit self, care: Care, notice: Str) {
   @diary.record(:care(care))
   @saved_tick = none
@@ -143,7 +188,11 @@ fn App.tend(edit self, care: Care, notice: Str) {
 
 // In these three, `elapsed` is how long the program has been running.
 pub fn App.start_replay(edit self, elapsed: Duration) {
-  claim @diary == old @diary
+  claim if @lag > 0 {
+    @mode == old @mode
+  } else {
+    @mode is :replaying(showing) and showing.replay == @diary.replay()
+  }
 
   if @lag > 0 { return }
   showing = Showing {
@@ -157,7 +206,9 @@ pub fn App.start_replay(edit self, elapsed: Duration) {
 }
 
 pub fn App.play(edit self, elapsed: Duration) {
-  claim @diary == old @diary
+  claim if old @mode is :replaying(before) and @mode is :replaying(now) {
+    now.replay.ending == before.replay.ending
+  }
 
   if edit @mode is :replaying(showing) {
     (showing.played, showing.as_of) = (showing.played + (elapsed - showing.as_of), elapsed)
@@ -167,8 +218,6 @@ pub fn App.play(edit self, elapsed: Duration) {
 }
 
 pub fn App.toggle_pause(edit self, elapsed: Duration) {
-  claim @diary == old @diary
-
   if edit @mode is :replaying(showing) {
     (showing.is_paused, showing.as_of) = (not showing.is_paused, elapsed)
   }

@@ -53,7 +53,7 @@ pub spec fn lived(start: Plant, events: [Event]) -> Plant? {
 }
 
 // To a proof, this is none if `after` panics.
-fn next(plant: Plant, event: Event) -> Plant? { after(plant, event) }
+pub fn next(plant: Plant, event: Event) -> Plant? { after(plant, event) }
 
 // Any run of events can be lived in two parts.
 proof fn lived_in_parts(start: Plant, first: [Event], second: [Event]) {
