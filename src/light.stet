@@ -30,6 +30,8 @@ fn sun_angle(tick: Int) -> Int {
 }
 
 pub fn daylight(seed: Int, tick: Int) -> Light {
+  claim if not (6 * hour < tick.floor_mod(day) < 20 * hour) { result == 0 }
+
   sine(sun_angle(tick), 10 * weather(seed, tick).percent)
 }
 

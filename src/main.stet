@@ -88,6 +88,16 @@ fn lock_home(home: Path) -> io.Lock {
 
 // Also returns what to tell the owner.
 fn find_or_plant(home: Path, room_file: cli.File?) -> (Pot, Str) {
+  // A saved vine is taken just as it was, with its own clock, and is never planted over.
+  claim if succeeds {
+    any pot.load(folder) returned found {
+      folder == home
+        and (found is :nothing or found == :sound(result.0) or found == :rescued(result.0))
+    }
+  }
+
+  claim before plant_cutting(_) { last pot.load returned :nothing }
+
   drawn = read_room(room_file)
   found = pot.load(home) catch e {
     fail Failure {
@@ -153,6 +163,13 @@ fn run_on_screen(home: Path, utc_offset: Int, edit app: App) -> ui.Ending {
 }
 
 fn run(options: Options) -> ui.Ending {
+  // The vine is read only after its folder has been locked, and runs by the clock that it came
+  // with.
+  claim before pot.load(folder) { lock_home(folder) returned _ }
+  claim before run_on_screen(folder, offset, _) {
+    any find_or_plant(from, _) returned found { from == folder and found.0.utc_offset == offset }
+  }
+
   if options.preview is some(days) {
     preview(read_room(options.room), days)
     return :quit

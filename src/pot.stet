@@ -42,6 +42,11 @@ pub type Found = nothing | sound(Pot) | rescued(Pot)
 // Deleting the file is how the owner starts again, so the spare doesn't stand in for a missing one.
 // Whatever is passed over is kept under another name, since the next save would replace it.
 pub fn load(folder: Path) -> Found {
+  // A file that's there is never taken for an empty pot, whatever is in it.
+  claim if succeeds and result is :nothing {
+    any read_if_there(path) returned read_back { path == file_in(folder) and read_back is none }
+  }
+
   contents = read_if_there(file_in(folder))
   if contents is some(present) and decode(present) is some(pot) { return :sound(pot) }
 

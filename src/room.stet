@@ -76,6 +76,17 @@ pub fn Room.fits(self, stake: Stake) -> Bool {
 
 // Where a stake comes to stand if it's let go, or none if it doesn't fit where it is.
 pub fn Room.landing(self, stake: Stake) -> Stake? {
+  claim (result is not none) == @fits(stake)
+  claim if result is some(landed) {
+    landed.height == stake.height
+      and landed.foot.column == stake.foot.column
+      and landed.foot.row >= stake.foot.row
+      and not @is_open(landed.foot.moved(0, 1))
+      and every row in stake.foot.row - stake.height + 1..=landed.foot.row {
+        @is_open(Cell { column: stake.foot.column, row })
+      }
+  }
+
   if not @fits(stake) { return none }
   var foot = stake.foot
   while @is_open(foot.moved(0, 1)) { foot.row += 1 }
