@@ -331,3 +331,24 @@ test "a vine keeps the clock that it was planted by, wherever it's opened" with 
     expect read_file_bytes("twin/vine.pot") == read_file_bytes("pot/vine.pot")
   })
 }
+
+test "away from UTC, a vine keeps time while it's open, and after a power cut" with scenarios {
+  scenarios.run(main, autostart: false, () => {
+    // It's seven in the evening there.
+    travel_to(10)
+    vine = open()
+    expect shows(vine, "Day 4, ") and shows(vine, "evening ·")
+    move_clock(12h)
+    expect shows(vine, "Day 5, ") and shows(vine, "morning ·")
+
+    power_loss()
+    expect shows(open(), "morning ·")
+  })
+}
+
+test "a new vine is three days old, however far it is from UTC" with scenarios {
+  scenarios.run(main, autostart: false, () => {
+    travel_to(each(-11, 13))
+    expect shows(open(), "Day 4, ")
+  })
+}

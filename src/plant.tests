@@ -57,6 +57,20 @@ test "pinching a bud that hasn't grown removes it, and wakes no others" {
   expect bud.length == 0 and plant.tips == before[..before.size - 1]
 }
 
+test "a pinch takes the chosen tip and no other, and does nothing if that's gone" {
+  before = grown(room.study, 1, week)
+  for chosen in before.tips {
+    var plant = copy before
+    plant.pinch(chosen.id)
+    expect plant.tips.filter(tip => tip.id < before.next_tip_id)
+      == before.tips.filter(tip => tip.id != chosen.id)
+
+    pinched = plant
+    plant.pinch(chosen.id)
+    expect plant == pinched
+  }
+}
+
 test "pinching a tip stops it, and two shoots grow from behind it" {
   var plant = grown(gallery(" ", ":"), 1, ticks.day)
   plant.tips.retain(tip => tip.id == 0)
