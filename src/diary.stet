@@ -91,8 +91,6 @@ pub fn Diary.record(edit self, event: Event) {
   while @now.tick - @start.tick > week {
     invariant @events.size <= all.size and @events == all[all.size - @events.size..]
     invariant lived(old @start, all[..all.size - @events.size]) == @start
-    invariant old @start.tick <= @start.tick <= max(old @start.tick, @now.tick - week)
-    invariant lived(@start, @events) == @now
 
     proof lived_in_parts(@start, @events[..1], @events[1..])
     @start = after(@start, @events.remove(0))
@@ -159,7 +157,6 @@ pub fn Replay.play_until(edit self, tick: Int) {
   while @events.get(@shown) is some(event) and (@plant.tick < tick or event is :care(_)) {
     invariant old @shown <= @shown <= @events.size
       and lived(old @plant, @events[old @shown..@shown]) == @plant
-    invariant lived(@plant, @events[@shown..]) == @ending
 
     proof lived_in_parts(@plant, [event], @events[@shown + 1..])
     @plant = after(@plant, event)

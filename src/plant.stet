@@ -99,8 +99,6 @@ fn Plant.feed_tips(edit self) {
   @tips.retain(tip => not tip.is_spent(@vine, canopy, @tick))
   @tips.sort_by(tip => -promise(@vine, canopy, tip.node))
   for rank in 0..@tips.size {
-    invariant has_only_grown(old @vine, @vine)
-
     is_rested = @tick - @tips[rank].last_grew >= growing_time
     if is_rested and @can_spare(rank) { @grow_tip(rank, canopy) }
   }

@@ -119,11 +119,14 @@ pub proof fn stems_miss_shelves(vine: Vine, index: Int, point: Point) {
   require is_between(point, vine.nodes[vine.nodes[index].parent].at, vine.nodes[index].at)
   claim vine.room.has(point.cell()) and vine.room.square(point.cell()).tile is not :solid
 
-  // The point shares its column with one end of the stem, and its row with one end.
   spec from = vine.nodes[vine.nodes[index].parent].at
   spec to = vine.nodes[index].at
   prove can_join(vine.room, from, to)
+
+  // The point shares its column with one end of the stem,
   prove point.cell().column == from.cell().column or point.cell().column == to.cell().column
+
+  // and its row with one end.
   prove point.cell().row == from.cell().row or point.cell().row == to.cell().row
 }
 
