@@ -4,7 +4,8 @@
 - The brief doesn't say how the owner draws their room. README.md gives the legend that I chose, and
   there's a built-in room for someone who hasn't drawn one.
 - It doesn't say what happens after months. Here old leaves fall, bare stems die back and new shoots
-  take their place, so the vine keeps changing and never dies.
+  take their place, so the vine keeps changing and never dies. But if it's planted in a pocket of just
+  a few cells, it can fill that and stop changing. Such a drawing isn't refused.
 - It doesn't say whose "real day" it is. The sun is up from 6:00 to 20:00 all year, by the UTC offset
   at planting. It doesn't follow summer time or travel, since the vine would then depend on when the
   program happened to be open.
@@ -41,6 +42,8 @@
   different drawing is refused.
 - Every save writes the spare and then the file. Both are in one folder, so they don't outlast the
   disk. If neither can be read, the program refuses to start, and leaves both alone.
+- What the owner does is saved at once. If the disk won't take it, the program says so and keeps
+  trying. If it still won't when they quit, the program fails, and the last good save stands.
 - A vine can be open in one terminal at a time.
 - The file holds the vine of a week ago and the events since, so a release that changes how it grows
   also regrows its last week.

@@ -68,18 +68,35 @@ last vine is then kept as `earlier-….pot`, and you can have it back by renamin
 ## What's proved
 - No point of a stem is in a shelf, in anything else that's solid, or outside the room. A stem's
   growth or sag is checked before it's made, and doesn't happen if it would break this rule or the next.
-  Reading from the drawing what's solid is only tested.
-- Unbroken stem leads from every leaf to the root.
-- Each new piece of stem and each new leaf is paid for from the store, which never goes below zero.
-  After planting, only the leaves' harvest adds to it. That they harvest once in each five-minute tick
-  is only tested.
-- Catching up to a time gives the same vine as stopping at any times along the way, and a replay ends
-  at the vine as it was when the replay began. Reading the clock, and saving and loading the vine in
-  between, are only tested.
+  No tick, pinch or move of a stake changes the room. Reading from the drawing what's solid is only
+  tested.
+- Unbroken stem leads from every leaf to the root, and the last two leaves never fall.
+- In each five-minute tick, all new stem and leaves are paid for from what was stored and at most one
+  harvest. The store never goes below zero, and a pinch or a stake adds nothing to it. There's no
+  harvest at night, and a limit for each leaf by day. The exact amount, and that the vine does gather
+  and grow, are only tested.
+- Catching up gives the same vine however often the program looks at the clock along the way, and
+  whichever way the clock has moved. Each look gains a week, or all that's missing if that's less.
+- Once the vine has caught up, Enter makes the chosen pinch or move just once, at the present tick,
+  and marks it to be saved. Before then it only catches up. Choosing, carrying and replaying don't
+  change the vine. What a pinch or a moved stake does to the stems is only tested.
+- A replay doesn't start while the vine is known to be behind the clock. It goes through the recorded
+  events in order, and ends at the vine as it was when the replay began. The record is never
+  rewritten, and loses only what's a week old. The replay's pace and picture are only tested.
+- A vine that's loaded is used as it was read, with the UTC offset that it was planted by, and a new
+  one is planted only if none was found. Reading the clock, using that offset while the program is
+  open, and the files themselves are only tested.
+- The place worked out for a stake to land is straight down, on something solid, and through nothing
+  solid.
 
 These say nothing about a run that panics. That growth doesn't panic is only tested, in generated
-rooms and over five years in the built-in one.
+rooms and over five years in the built-in one. The proofs stop short of the screen, so which key does
+what is only tested too.
 
-Also only tested: light and shade, circling, winding, sagging, which shoots are fed, the picture, the
-keys, and that the vine survives a power cut, a full disk and a second copy of the program. A damaged
-file is caught by a checksum when it's read.
+Checked whenever a file is read: its checksum, and that its stems are joined and clear of shelves.
+
+Also only tested:
+- Light, shade and weather, circling, winding and sagging, which shoots are fed and when they stop,
+  when leaves fall, the size at which the vine levels off, and the picture.
+- That the vine survives a damaged or unreadable file, a power cut during a save or a rescue, a full
+  disk, a signal and a second copy of the program, and that a file from the first release still opens.
