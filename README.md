@@ -81,8 +81,9 @@ last vine is then kept as `earlier-….pot`, and you can have it back by renamin
   and marks it to be saved. Before then it only catches up. Choosing, carrying and replaying don't
   change the vine. What a pinch or a moved stake does to the stems is only tested.
 - A replay doesn't start while the vine is known to be behind the clock. It goes through the recorded
-  events in order, and ends at the vine as it was when the replay began. The record is never
-  rewritten, and loses only what's a week old. The replay's pace and picture are only tested.
+  events in order, and ends at the vine as it was when the replay began. Recording an event
+  doesn't rewrite earlier ones, and nothing under a week old is forgotten. The replay's pace and
+  picture are only tested.
 - A vine that's loaded is used as it was read, with the UTC offset that it was planted by, and a new
   one is planted only if none was found. Reading the clock, using that offset while the program is
   open, and the files themselves are only tested.

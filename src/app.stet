@@ -43,6 +43,10 @@ pub type App {
 }
   // Looking, choosing, carrying and replaying leave the vine alone.
   claim every method except [keep_up, confirm, tend] { @diary == old @diary }
+  // There's always the last week to replay.
+  claim every method {
+    @diary.start.tick <= max(old @diary.start.tick, @diary.now.tick - week)
+  }
   // What the owner did waits to be saved until it has been.
   claim every method except [mark_saved] {
     if old @saved_tick is none { @saved_tick is none }

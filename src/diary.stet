@@ -45,6 +45,8 @@ pub type Diary {
 }
   claim lived(@start, @events) == @now
   claim every method { is_same_plant(old @now, @now) }
+  // Nothing from the last week is forgotten.
+  claim every method { @start.tick <= max(old @start.tick, @now.tick - week) }
 
 // The plant that these events lead to.
 pub spec fn lived(start: Plant, events: [Event]) -> Plant? {
