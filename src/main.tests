@@ -1,4 +1,5 @@
 // These tests run the real main on a simulated machine, so waiting takes no time.
+import crc
 import server/scenarios {
   CommandResult, HostProcess, becomes_true, move_clock, power_loss, read_file, read_file_bytes,
   remove_file, run_command, set_disk_fault, start_command, write_file,
@@ -138,6 +139,35 @@ test "deleting the file starts again, and the earlier vine can still be had back
     expect not stake_has_moved(second)
     quit(second)
     expect files_named("earlier-") == [saved]
+  })
+}
+
+// Starts again and then thinks better of it, as README.md describes. Returns the two vines' files.
+fn swap_back_to_the_first_vine(quits_first: Bool) -> (List<u8>, List<u8>) {
+  first = tend_a_vine()
+  remove_file("pot/vine.pot")
+  vine = open()
+  scenarios.wait(1s)
+  second = read_file_bytes("pot/vine.pot") else panic("it wasn't saved")
+  if quits_first { quit(vine) }
+  remove_file("pot/earlier-{crc.crc32(0, first).hex(8)}.pot")
+  write_file("pot/vine.pot", first)
+  if not quits_first { quit(vine) }
+  quit(open())
+  (first, second)
+}
+
+test "an earlier vine that's put back while the program is open isn't lost" with scenarios {
+  scenarios.run(main, autostart: false, () => {
+    (first, second) = swap_back_to_the_first_vine(quits_first: false)
+    expect files_named("earlier-") == [first] and files_named("vine.") == [second, second]
+  })
+}
+
+test "putting an earlier vine back keeps the one that it replaces" with scenarios {
+  scenarios.run(main, autostart: false, () => {
+    (first, second) = swap_back_to_the_first_vine(quits_first: true)
+    expect files_named("earlier-") == [second] and files_named("vine.") == [first, first]
   })
 }
 
