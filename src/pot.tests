@@ -90,3 +90,49 @@ test "a file that the disk can't read is rescued, but one that's only forbidden 
   Fs.read.answer_next(:failed(:denied))
   expect load("home") fails io.Error { reason: :denied, .. }
 }
+
+// What may be in one of the two files, if the owner, the disk or another run has been at it.
+type Filling = missing | own_vine | other_vine | garbage
+
+// `variety` makes other vines, and garbage, differ from one file to the next.
+fn fill(path: Path, filling: Filling, variety: Int) {
+  match filling {
+    :missing => io.remove(path)
+    :own_vine => io.save(path, encode(0, cutting(1)))
+    :other_vine => io.save(path, encode(0, cutting(2 + variety)))
+    :garbage => io.save(path, "rot {variety}")
+  }
+}
+
+fn cutting(seed: Int) -> Diary { Diary.new(grown("@  :", seed, 0)) }
+
+fn all_contents() -> Set<List<u8>> { Set.of(Fs.files.values()) }
+
+test "whatever is in the folder, a run destroys nothing but an older save of its own vine" {
+  var diary = cutting(1)
+  diary.catch_up(1)
+  io.make_folders("home")
+  fill(file_in("home"), each(Filling.all), 0)
+  fill(spare_in("home"), each(Filling.all), 1)
+  precious = all_contents().difference(Set.of([encode(0, cutting(1))]))
+
+  // The files got that way either before the run loaded them, or while it was open.
+  if each(true, false) {
+    _ = load("home") catch Damaged(_) { Found.nothing }
+  }
+
+  steps = each(0..=32)
+  Disk.power_loss_after = steps
+  is_saved = {
+    save("home", 0, diary)
+    true
+  } catch _ {
+    false
+  }
+
+  // The last choice of power cut comes too late, so every step of a save is tried.
+  expect is_saved or steps < 32
+  Disk.restart(each(0..2))
+  expect all_contents().has_all(precious)
+  if is_saved { expect load("home") == :sound(Pot { utc_offset: 0, diary }) }
+}
