@@ -42,6 +42,10 @@
   different drawing is refused.
 - Every save writes the spare and then the file. Both are in one folder, so they don't outlast the
   disk. If neither can be read, the program refuses to start, and leaves both alone.
+- Before a save replaces either file, it keeps another vine that's there as `earlier-….pot`, and
+  anything else as `damaged-….pot`. So a vine that's put back while the program is open is just set
+  aside again. Another save of the same vine isn't kept, and a file that the disk can't read is kept
+  as an empty one.
 - What the owner does is saved at once. If the disk won't take it, the program says so and keeps
   trying. If it still won't when they quit, the program fails, and the last good save stands.
 - A vine can be open in one terminal at a time.

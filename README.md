@@ -48,8 +48,9 @@ It's best in a terminal of at least 80 by 24, with a font that has braille.
 
 The vine is kept in `~/.local/state/vine`, or under `$XDG_STATE_HOME` if that's set. `--home FOLDER`
 keeps another one somewhere else. If `vine.pot` there is ever damaged, the program carries on from
-`vine.spare`, and keeps the damaged file as `damaged-….pot`. To start again, delete `vine.pot`. The
-last vine is then kept as `earlier-….pot`, and you can have it back by renaming that to `vine.pot`.
+`vine.spare`, and keeps the damaged file as `damaged-….pot`. To start again, quit and delete
+`vine.pot`. The last vine is then kept as `earlier-….pot`. To have it back, quit and rename that to
+`vine.pot`, and the vine that it replaces is kept in the same way.
 
 ## Drawing your own room
     cp rooms/study.txt mine.txt              # and edit it
@@ -101,3 +102,4 @@ Also only tested:
   when leaves fall, the size at which the vine levels off, and the picture.
 - That the vine survives a damaged or unreadable file, a power cut during a save or a rescue, a full
   disk, a signal and a second copy of the program, and that a file from the first release still opens.
+- That saving one vine never destroys another.

@@ -23,10 +23,14 @@ fn encode(utc_offset: Int, diary: Diary) -> List<u8> {
   concat([crc.crc32(0, body).be_bytes(), body])
 }
 
-fn decode(contents: [u8]) -> Pot? {
+fn unpack(contents: [u8]) -> Saved? {
   checksum = try contents.be32(0)
   if checksum != crc.crc32(0, contents[4..]) { return none }
-  saved = try bytes.try_decode<Saved>(contents[4..])
+  bytes.try_decode<Saved>(contents[4..])
+}
+
+fn decode(contents: [u8]) -> Pot? {
+  saved = try unpack(contents)
   var diary = Diary.new(saved.start)
   for event in saved.events { diary.record(event) }
   Pot { utc_offset: saved.utc_offset, diary }
@@ -40,25 +44,17 @@ fn spare_in(folder: Path) -> Path { "{folder}/vine.spare" }
 pub type Found = nothing | sound(Pot) | rescued(Pot)
 
 // Deleting the file is how the owner starts again, so the spare doesn't stand in for a missing one.
-// Whatever is passed over is kept under another name, since the next save would replace it.
 pub fn load(folder: Path) -> Found {
   // A file that's there is never taken for an empty pot, whatever is in it.
   claim if succeeds and result is :nothing {
     any read_if_there(path) returned read_back { path == file_in(folder) and read_back is none }
   }
 
-  contents = read_if_there(file_in(folder))
-  if contents is some(present) and decode(present) is some(pot) { return :sound(pot) }
+  contents = read_if_there(file_in(folder)) else return :nothing
+  if decode(contents) is some(pot) { return :sound(pot) }
 
-  spare = read_if_there(spare_in(folder))
-  damaged = contents else {
-    if spare is some(earlier) { keep(folder, "earlier", earlier) }
-    return :nothing
-  }
-
-  pot = decode(spare else []) else fail Damaged {}
-  keep(folder, "damaged", damaged)
-  :rescued(pot)
+  spare = read_if_there(spare_in(folder)) else fail Damaged {}
+  :rescued(decode(spare) else fail Damaged {})
 }
 
 // A file that a failing disk can't give back counts as one that has lost its contents.
@@ -72,14 +68,24 @@ fn read_if_there(path: Path) -> List<u8>? {
   }
 }
 
-// The name comes from the contents, so that one that's kept doesn't replace another.
-fn keep(folder: Path, label: Str, contents: [u8]) {
-  io.save("{folder}/{label}-{crc.crc32(0, contents).hex(8)}.pot", contents)
-}
-
 // The spare is written first, so that it's never older than the file that it stands in for.
 pub fn save(folder: Path, utc_offset: Int, diary: Diary) {
   contents = encode(utc_offset, diary)
-  io.save(spare_in(folder), contents)
-  io.save(file_in(folder), contents)
+  for path in [spare_in(folder), file_in(folder)] {
+    // The owner may have put something else there at any time, even since the last save.
+    if read_if_there(path) is some(present) { keep_unless_own(folder, present, diary.now) }
+    io.save(path, contents)
+  }
+}
+
+// Copies a file's contents to another name, unless they're a save of this plant. The name comes
+// from the contents, so that one that's kept doesn't replace another.
+fn keep_unless_own(folder: Path, contents: [u8], own: Plant) {
+  label = match unpack(contents) {
+    some(saved) if saved.start.seed == own.seed and saved.start.planted == own.planted => return
+    some(_) => "earlier"
+    none => "damaged"
+  }
+
+  io.save("{folder}/{label}-{crc.crc32(0, contents).hex(8)}.pot", contents)
 }
