@@ -22,3 +22,10 @@ test "a leaf yellows on its last day" {
   expect palette.shaded_leaf.red < leaf_color(leaf, 7 * day + hour).red < palette.dying_leaf.red
   expect leaf_color(leaf, 8 * day) == palette.dying_leaf
 }
+
+test "no leaf is drawn through an upright wall" {
+  drawing = "::::        #    \n".repeat(11) + "          @ #    \n"
+  for line in draw(grown(drawing, each(1..4), 2 * week)).text().lines() {
+    expect line.ends_with("▉")
+  }
+}
