@@ -16,6 +16,10 @@ pub fn Point.plus(self, other: Point) -> Point { Point { x: @x + other.x, y: @y 
 
 pub fn Point.minus(self, other: Point) -> Point { Point { x: @x - other.x, y: @y - other.y } }
 
+pub fn Point.halfway_to(self, other: Point) -> Point {
+  Point { x: (@x + other.x) / 2, y: (@y + other.y) / 2 }
+}
+
 // The dot product, which is large if the two point the same way.
 pub fn Point.along(self, other: Point) -> Int { @x * other.x + @y * other.y }
 

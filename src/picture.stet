@@ -9,7 +9,7 @@ import ./plant { Plant }
 import ./room { Room, Stake }
 import ./ticks { day }
 import ./tip
-import ./vine { Leaf, Node }
+import ./vine { Leaf, Node, can_join }
 
 // One character of the picture. If it has `dots`, they're drawn in place of its glyph.
 data Mark { glyph: Char = ' ', dots: u8 = 0, ink: Rgb = palette.frame, paper: Rgb }
@@ -130,7 +130,7 @@ fn Picture.draw_stems(edit self, plant: Plant) {
       .toward(palette.grown_stem, age, 3 * day)
       .toward(palette.old_wood, age - 7 * day, 14 * day)
     from = nodes[node.parent].at
-    for at in [Point { x: (from.x + node.at.x) / 2, y: (from.y + node.at.y) / 2 }, node.at] {
+    for at in [from.halfway_to(node.at), node.at] {
       // A stem passes in front of a stake on its way right, and behind it on its way left.
       is_hidden = node.at.x < from.x and plant.stakes.any(stake => stake.covers(at.cell()))
       if not is_hidden { @put_dot(at, ink) }
@@ -146,10 +146,12 @@ fn Picture.draw_tendrils(edit self, plant: Plant, progress: Int) {
     from = plant.vine.nodes[growing.node].at
     if growing.grip is not :searching { continue }
     angle = growing.sweep(plant.tick) + growing.hand() * turned
+    var last = from
     for dots in 1..=tip.tendril_reach {
       at = from.plus(toward(angle, dots * dot))
-      if not @room.is_open(at.cell()) { break }
+      if not can_join(@room, last, at) { break }
       @put_dot(at, palette.tendril)
+      last = at
     }
   }
 }
@@ -171,11 +173,15 @@ fn leaf_color(leaf: Leaf, tick: Int) -> Rgb {
 }
 
 // Where a leaf is drawn. Its stalk is on one side of the stem or the other, unless a shelf is
-// there.
+// in the way.
 fn blade(room: Room, node: Node, leaf: Leaf) -> Point {
   side = if (leaf.born / 3 + node.born / 7) % 2 == 0 { 90 * degree } else { -90 * degree }
   choices = [side, -side].map(turn => node.at.plus(toward(node.heading + turn, 5 * dot / 2)))
-  choices.first_where(at => room.is_open(at.cell())) else node.at
+  choices.first_where(at => {
+    // A stalk is longer than a piece of stem, so it's checked in halves.
+    middle = node.at.halfway_to(at)
+    can_join(room, node.at, middle) and can_join(room, middle, at)
+  }) else node.at
 }
 
 // Everything is a little dimmer and bluer at night.
