@@ -114,6 +114,18 @@ test "a damaged file loses nothing, and is mended from its spare" with scenarios
   })
 }
 
+test "the owner hears of a rescue, even if the disk is full at first" with scenarios {
+  scenarios.run(main, autostart: false, () => {
+    write_file("pot/vine.pot", damaged(tend_a_vine(), :cut_short))
+    set_disk_fault(:full)
+    vine = start_command("--home pot", has_terminal: true)
+    expect shows(vine, "Can't save")
+    scenarios.wait(6s)
+    set_disk_fault(:ok)
+    expect shows(vine, "its spare was used")
+  })
+}
+
 test "a damaged spare is mended from the file" with scenarios {
   scenarios.run(main, autostart: false, () => {
     saved = tend_a_vine()

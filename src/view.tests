@@ -72,6 +72,17 @@ test "a long absence is made up while the screen keeps drawing" {
   expect desk.wait(40ms).contains("Day 25, ")
 }
 
+test "news of a rescue outlasts a long catching up" {
+  var desk = Desk()
+  desk.app = App.new(desk.app.diary, "Its spare was used.")
+  desk.tick += 8 * week
+  desk.app.keep_up(desk.tick)
+
+  // On this slow machine, each week takes a second.
+  while desk.screen().contains("Catching up") { _ = desk.wait(1s) }
+  expect desk.screen().contains("Its spare was used.")
+}
+
 test "it says so if the clock goes back" {
   var desk = Desk()
   desk.tick -= hour
