@@ -83,6 +83,31 @@ test "news of a rescue outlasts a long catching up" {
   expect desk.screen().contains("Its spare was used.")
 }
 
+type Trouble = no_trouble | long_absence | failed_save | clock_back
+
+test "whatever else there is to say, a notice is seen for five seconds before it goes" (
+  troubles: [Trouble; 8],
+) {
+  app = App.new(Diary.new(grown("@:", 1, 0)), "Look!")
+  var desk = Desk { app, session: ui.Session.new((80, 4)), tick: 0 }, seconds_seen = 0
+  for second in 0..20 {
+    desk.app.mark_saved()
+    desk.tick = desk.app.diary.now.tick
+    match troubles.get(second) else :no_trouble {
+      :no_trouble => {}
+      :long_absence => desk.tick += 2 * week + 1
+      :failed_save => desk.app.mark_save_failed()
+      :clock_back => desk.tick -= hour
+    }
+
+    desk.app.keep_up(desk.tick)
+    if desk.screen().contains("Look!") { seconds_seen += 1 }
+    _ = desk.wait(1s)
+  }
+
+  expect seconds_seen >= 5 and not desk.screen().contains("Look!")
+}
+
 test "it says so if the clock goes back" {
   var desk = Desk()
   desk.tick -= hour
