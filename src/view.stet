@@ -16,7 +16,9 @@ const idle_frame_time = 1s
 // and `progress` are the time now.
 pub fn show(edit app: App, tick: Int, progress: Int) {
   if ui.every("beat", if app.lag > 0 { frame_time } else { idle_frame_time }) { app.keep_up(tick) }
-  if not app.notice.is_empty() and ui.after("notice {app.notice}", 5s) { app.clear_notice() }
+
+  // A notice's time runs only while nothing more urgent has taken its place.
+  if status(app) == app.notice and ui.after("notice {app.notice}", 5s) { app.clear_notice() }
 
   // Until the next beat, the vine may be a tick behind the clock.
   is_live = tick == app.diary.now.tick and app.mode is not :replaying(_)
