@@ -163,9 +163,13 @@ fn run_on_screen(home: Path, utc_offset: Int, edit app: App) -> ui.Ending {
 }
 
 fn run(options: Options) -> ui.Ending {
-  // The vine is read only after its folder has been locked, and runs by the clock that it came
-  // with.
+  // The vine is read only after its folder has been locked. It's the one that the app starts with,
+  // and it runs by the clock that it came with.
   claim before pot.load(folder) { lock_home(folder) returned _ }
+  claim before App.new(opened, _) {
+    any find_or_plant returned found { found.0.diary == opened }
+  }
+
   claim before run_on_screen(folder, offset, _) {
     any find_or_plant(from, _) returned found { from == folder and found.0.utc_offset == offset }
   }
