@@ -5,12 +5,19 @@
   there's a built-in room for someone who hasn't drawn one.
 - It doesn't say what happens after months. Here old leaves fall, bare stems die back and new shoots
   take their place, so the vine keeps changing and never dies. But if it's planted in a pocket of just
-  a few cells, it can fill that and stop changing. Such a drawing isn't refused.
+  a few cells, it can fill that and stop changing. Such a drawing isn't refused. Should it be?
+- It doesn't say that the vine has to get to the window. In a very large, bare room it often doesn't,
+  since it has nothing to climb. Should it be able to hold on to the back wall?
 - It doesn't say whose "real day" it is. The sun is up from 6:00 to 20:00 all year, by the UTC offset
   at planting. It doesn't follow summer time or travel, since the vine would then depend on when the
   program happened to be open.
+- It doesn't say what a wrong clock should do. If the program is open while the clock is years ahead,
+  the vine lives those years, and then stands still until the real date gets there. It could ask
+  before making up a very long absence, or go on from where it is when the clock goes back, but then
+  it would depend on when the program happened to be open.
 - A missing `vine.pot` is taken to mean "start again", as README.md says, though a disk repair could
-  also remove it. So the spare isn't used then, but it's kept as `earlier-….pot`.
+  also remove it. So the spare isn't used then, but it's kept as `earlier-….pot`. The owner isn't
+  told, and just sees a new vine. Should the program ask first?
 
 ## Rules that must always hold
 1. My vine grows the same whether I leave the program open or it catches up later.

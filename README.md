@@ -82,9 +82,9 @@ keeps another one somewhere else. If `vine.pot` there is ever damaged, the progr
   and marks it to be saved. Before then it only catches up. Choosing, carrying and replaying don't
   change the vine. What a pinch or a moved stake does to the stems is only tested.
 - A replay doesn't start while the vine is known to be behind the clock. It goes through the recorded
-  events in order, and ends at the vine as it was when the replay began. Recording an event
+  events in order, and they lead to the vine as it was when the replay began. Recording an event
   doesn't rewrite earlier ones, and nothing under a week old is forgotten. The replay's pace and
-  picture are only tested.
+  picture, and that it plays to the end, are only tested.
 - A vine that's loaded is used as it was read, with the UTC offset that it was planted by, and a new
   one is planted only if none was found. Reading the clock, using that offset while the program is
   open, and the files themselves are only tested.

@@ -78,11 +78,11 @@ pub fn save(folder: Path, utc_offset: Int, diary: Diary) {
   }
 }
 
-// Copies a file's contents to another name, unless they're a save of this plant. The name comes
-// from the contents, so that one that's kept doesn't replace another.
+// Copies a file's contents to another name, unless they're a save of this plant, which is known by
+// its seed. The name comes from the contents, so that one that's kept doesn't replace another.
 fn keep_unless_own(folder: Path, contents: [u8], own: Plant) {
   label = match unpack(contents) {
-    some(saved) if saved.start.seed == own.seed and saved.start.planted == own.planted => return
+    some(saved) if saved.start.seed == own.seed => return
     some(_) => "earlier"
     none => "damaged"
   }

@@ -249,6 +249,13 @@ test "r replays the week in a minute, and changes nothing" {
   expect desk.wait(1s).contains("that's today") and desk.app.diary == before
 }
 
+test "a replay runs right up to the present before it ends" {
+  var desk = older_desk()
+  _ = desk.press("r")
+  expect desk.wait(59_999ms).contains("Replay") and desk.app.shown().tick == desk.tick - 1
+  expect desk.wait(frame_time).contains("that's today")
+}
+
 test "a younger vine has a shorter replay, at the same speed" {
   var desk = Desk()
   desk.tick += week / 2
