@@ -1,34 +1,25 @@
 # Notes
 
 ## Open questions
-- The brief doesn't say how the owner draws their room. README.md gives the legend that I chose, and
-  there's a built-in room for someone who hasn't drawn one.
-- It doesn't say what happens after months. Here old leaves fall, bare stems die back and new shoots
-  take their place, so the vine keeps changing and never dies. But if it's planted in a pocket of just
-  a few cells, it can fill that and stop changing. Such a drawing isn't refused. Should it be?
-- It doesn't say that the vine has to get to the window. In a very large, bare room it often doesn't,
-  since it has nothing to climb. Should it be able to hold on to the back wall?
-- It doesn't say whose "real day" it is. The sun is up from 6:00 to 20:00 all year, by the UTC offset
-  at planting. It doesn't follow summer time or travel, since the vine would then depend on when the
-  program happened to be open.
-- It doesn't say what a wrong clock should do. If the program is open while the clock is years ahead,
-  the vine lives those years, and then stands still until the real date gets there. It could ask
-  before making up a very long absence, or go on from where it is when the clock goes back, but then
-  it would depend on when the program happened to be open.
-- A missing `vine.pot` is taken to mean "start again", as README.md says, though a disk repair could
-  also remove it. So the spare isn't used then, but it's kept as `earlier-….pot`. The owner isn't
-  told, and just sees a new vine. Should the program ask first?
+None.
 
 ## Rules that must always hold
-1. My vine grows the same whether I leave the program open or it catches up later.
-2. New growth never costs more energy than the leaves have stored.
+1. My vine, pruned or not, grows the same whether I leave the program open or it catches up later.
+2. New growth never costs more energy than the leaves have stored, and cutting never gains any.
 3. A stem never passes through a shelf.
-4. Every living leaf stays connected to the root.
+4. Every living leaf stays connected to the root, after a cut too.
 5. A replay shows what really happened, and watching it changes nothing.
 6. I never lose my vine, or what I did to it, to a crash, a damaged file or a second copy of the
    program.
+7. A cut takes exactly what I was shown, and nothing else.
 
 ## Other rules
+- A room is drawn with the legend in README.md, and there's a built-in one. A drawing isn't refused
+  for being cramped, though a vine in a pocket of a few cells can fill it and stop changing.
+- The vine never dies. Old leaves fall, bare stems die back and new shoots take their place.
+- The vine can't hold on to the back wall, and it doesn't have to get to the window.
+- The sun is up from 6:00 to 20:00 all year, by the UTC offset at planting. It doesn't follow summer
+  time or travel, since the vine would then depend on when the program happened to be open.
 - The vine lives in ticks of five minutes. A tip grows a column's length in 75 minutes at best, by
   night too if energy is stored.
 - Each day is sunny, hazy or overcast. The weather is made up, and each vine has its own.
@@ -42,13 +33,15 @@
 - Pinching a bud that hasn't grown yet removes it, and wakes no others.
 - A stake that's put down drops onto what's below. It can't be put down through anything solid.
 - A vine that's less than a week old has a shorter replay, at the same speed.
-- A long absence is made up on the screen, a week at a time. Pinching, putting a stake down and
-  replaying do nothing until that's over.
+- A long absence is made up on the screen, a week at a time, and without asking, however long it
+  is. Pinching, cutting, putting a stake down and replaying do nothing until that's over.
 - A notice stays for five seconds, or until a key replaces it. It waits its turn while the program
   is catching up or can't save.
 - If the clock goes back, the vine waits for it. What the owner does meanwhile still takes effect.
 - A vine stays in the room where it was planted, even if the drawing's file changes. `--room` with a
   different drawing is refused.
+- A missing `vine.pot` means "start again". A new vine is planted without a question or a notice,
+  and the spare isn't used, but it's kept as `earlier-….pot`.
 - Every save writes the spare and then the file. Both are in one folder, so they don't outlast the
   disk. If neither can be read, the program refuses to start, and leaves both alone.
 - Before a save replaces either file, it keeps another vine that's there as `earlier-….pot`, and
@@ -60,3 +53,30 @@
 - A vine can be open in one terminal at a time.
 - The file holds the vine of a week ago and the events since, so a release that changes how it grows
   also regrows its last week.
+
+### The shears
+- They're taken up at the tip that `p` would offer first, or at the root if there's none, but not
+  during a replay. They pass over shelves, and a move that would leave the room stops at its edge.
+- They choose among the pieces that are drawn in their cell, or whose leaves are, from the smallest
+  cut to the largest. A piece counts even if a leaf or a stake is in front of it. The root is no
+  piece, and can't be cut.
+- `b` goes toward the root, to the next piece that starts at a fork, or else to the piece that starts
+  at the root. A fork is where two stems go on from one point, and a bud isn't a stem yet.
+- The chosen piece and all that grows from it are marked and counted, and a cut takes them with their
+  leaves, tips and tendrils. Nothing else moves at that moment.
+- After a cut, the store is multiplied by the leaves left, divided by the leaves before, and rounded
+  down.
+- A cut at a fork wakes no buds. Any other wakes two ordinary ones: at the stump's end, and three
+  pieces behind that, or at the root if that's nearer. None wakes where there's already a tip.
+- A cut that would leave fewer than two leaves is refused, and the status line says so beforehand.
+- A cut of more than half of the pieces asks first, and only `y` goes ahead. Any other key just
+  withdraws the question, except that `q` and Ctrl-C still quit. Any change in the marks withdraws it
+  too, though a tendril's circling doesn't.
+- After a cut, a notice says what fell, and the shears stay in their cell. If they have no piece, they
+  choose one only when they're moved or `c` is pressed, even if a stem grows into their cell.
+- They stay on their piece while the vine grows, sags and dies back. If that piece dies back, they're
+  put away with a notice.
+- If Enter or `y` has to catch up first, and that changes which pieces, leaves or tips would fall, or
+  whether the cut is allowed, nothing is cut and the new marks are shown.
+- A built-in room's vine that's cut back as far as it can be at 90 days has at least 50 leaves two
+  weeks later.

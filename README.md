@@ -66,6 +66,12 @@ keeps another one somewhere else. If `vine.pot` there is ever damaged, the progr
 | `=` and `#` | Shelves and books, which are solid. |
 | Anything else but a space | Solid too, and drawn as it is. It has to be one column wide. |
 
+## Limits
+- The vine believes the clock. If the program runs while that's years ahead, the vine lives those
+  years, and then stands still until the real date gets there.
+- In a very large, bare room, the vine often doesn't get to the window, since it has nothing to climb
+  and can't hold on to the back wall. Draw it some shelves or stakes.
+
 ## What's proved
 - No point of a stem is in a shelf, in anything else that's solid, or outside the room. A stem's
   growth or sag is checked before it's made, and doesn't happen if it would break this rule or the next.
