@@ -31,6 +31,20 @@ test "a vine from the first release still opens" {
   expect diary.events.last() is some(:care(:pinch(_)))
 }
 
+// The last release without shears saved this at noon, from seed 1 in the built-in room. Don't
+// remake it either.
+const ninety_days: [u8] = embed "golden/ninety_days.pot"
+
+fn ninety_days_old() -> Diary { decode(ninety_days)?.diary else panic("it was refused") }
+
+test "a vine from before the shears opens as it was, and one that's never cut grows as it did" {
+  set_time_limit(120s)
+  plant = ninety_days_old().now
+  expect (plant.vine.nodes.size, plant.vine.leaf_count(), plant.vine.stored) == (541, 126, 9266)
+  expect crc.crc32(0, bytes.encode(plant)) == 3_898_731_683
+  expect grown(room.study, 1, 90 * day + day / 2) == plant
+}
+
 test "a file that's changed or cut short is refused" (at: u16, flip: u8) {
   var contents = encode(0, tended(0))
   place = at % contents.size
