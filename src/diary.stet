@@ -6,7 +6,7 @@ import ./plant { Plant }
 import ./ticks { week }
 import ./vine { cost_of_growth, leaves_on }
 
-pub type Care = pinch(tip: Int) | move_stake(stake: Size, foot: Cell)
+pub type Care = pinch(tip: Int) | move_stake(stake: Size, foot: Cell) | cut(piece: Size)
 pub type Event = tick | care(Care)
 
 pub fn after(take before: Plant, event: Event) -> Plant {
@@ -23,6 +23,7 @@ pub fn after(take before: Plant, event: Event) -> Plant {
     :tick => plant.live_one_tick()
     :care(:pinch(tip)) => plant.pinch(tip)
     :care(:move_stake(stake, foot)) => plant.move_stake(stake, foot)
+    :care(:cut(piece)) => plant.cut(piece)
   }
 
   plant

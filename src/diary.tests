@@ -4,7 +4,12 @@ import ./room
 type Few = Size where it < 6
 type Column = Int where -2 <= it <= 82
 type Row = Int where -2 <= it <= 24
-type Step = wait(length: u8) | pinch(tip: Few) | move(stake: Few, column: Column, row: Row)
+
+type Step =
+  | wait(length: u8)
+  | pinch(tip: Few)
+  | move(stake: Few, column: Column, row: Row)
+  | cut(u16)
 
 fn planted(seed: Int) -> Diary { Diary.new(Plant.new(room.parse(room.study), seed, 0)) }
 
@@ -21,6 +26,7 @@ fn Diary.take_step(edit self, step: Step, is_open: Bool) {
     }
     :pinch(which) => if @now.tips.get(which) is some(tip) { @record(:care(:pinch(tip.id))) }
     :move(stake, column, row) => @record(:care(:move_stake(stake % 3, Cell { column, row })))
+    :cut(piece) => @record(:care(:cut(piece % @now.vine.nodes.size)))
   }
 }
 

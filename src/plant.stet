@@ -180,6 +180,22 @@ pub fn Plant.pinch(edit self, id: Int) {
   }
 }
 
+// Cuts off a piece of stem and all that grows from it. Unless another stem goes on from the stump,
+// two buds wake on it. Nothing happens if the vine can't be cut there.
+pub fn Plant.cut(edit self, piece: Size) {
+  if not @vine.can_cut(piece) { return }
+  stump = @vine.nodes[piece].parent
+  is_at_fork = @vine.is_fork(stump)
+  places = @vine.cut(piece)
+  @tips = @tips.filter_map(tip => Tip { ..tip, node: try places[tip.node] })
+  if is_at_fork { return }
+
+  var node = places[stump] else panic("the stump stays")
+  @sprout(node)
+  for _ in 0..3 { node = @vine.nodes[node].parent }
+  @sprout(node)
+}
+
 // Lets go of a stake with its foot in this cell. Nothing happens if it doesn't fit there. Stems
 // lose their hold on where it was, and take hold if they touch it where it lands.
 pub fn Plant.move_stake(edit self, index: Size, foot: Cell) {

@@ -1,6 +1,7 @@
-import ./helpers { grown, live }
+import ./helpers { buds, forked, grown, live, tally }
 import ./ticks { week }
-import ./geometry
+import ./geometry { Point }
+import ./vine { Node }
 
 fn distance_to_window(plant: Plant) -> Int? {
   plant.vine.nodes.filter_map(node => plant.vine.room.square(node.at.cell()).distance).min()
@@ -89,6 +90,95 @@ test "a vine whose every tip and bud is pinched grows back" {
   while plant.tips.first() is some(tip) { plant.pinch(tip.id) }
   live(edit plant, 2 * ticks.day)
   expect plant.tips.any(tip => tip.length > 0)
+}
+
+test "a cut takes a stem's end and its share of the store, and wakes two buds" {
+  before = forked().plant()
+  var plant = copy before
+  plant.cut(15)
+  expect tally(plant) == (22, 6, 7500) and buds(plant) == [14, 11]
+  expect plant.vine.nodes.map(node => node.at)
+    == (before.vine.nodes[..15] + before.vine.nodes[21..]).map(node => node.at)
+  expect plant.tips.size == 3 and plant.tips[0] == Tip { ..before.tips[1], node: 22 }
+}
+
+test "a cut at a fork wakes no buds, and then it's no longer a fork" {
+  var plant = forked().plant()
+  plant.cut(21)
+  expect tally(plant) == (20, 6, 7500) and plant.tips.map(tip => tip.node) == [20]
+  plant.cut(11)
+  expect tally(plant) == (10, 3, 3750) and buds(plant) == [10, 7] and plant.tips.size == 2
+}
+
+test "a bud wakes at the root if that's nearer, and none where there's a tip" {
+  var sketch = forked()
+  sketch.add_leaves([0, 1])
+  (piece, taken, woken) = each((3, 5, [2, 0]), (2, 5, [1, 0]), (7, 6, [3]), (7, 3, [6]))
+  sketch.add_tip(taken)
+  var plant = sketch.plant()
+  plant.cut(piece)
+  expect buds(plant) == woken
+}
+
+test "the root can be a fork" {
+  var sketch = forked()
+  sketch.add_stem(0, geometry.down, 1)
+  var plant = sketch.plant()
+  plant.cut(29)
+  expect plant.tips == sketch.tips and tally(plant) == (28, 8, 10_001)
+}
+
+test "nothing is cut at the root, past the last piece, or if it would leave under two leaves" {
+  var plant = forked().plant()
+  plant.cut(each(0, 1, 6, 29))
+  expect plant == forked().plant()
+}
+
+// This walks down from each node, and uses none of the vine's own lists of what would fall.
+fn is_beyond(plant: Plant, node: Size, piece: Size) -> Bool {
+  var at = node
+  while at != 0 and at != piece { at = plant.vine.nodes[at].parent }
+  at == piece
+}
+
+// A node, with its parent known by its place in the room and not in the list.
+fn in_room(plant: Plant, index: Size) -> (Node, Point) {
+  node = plant.vine.nodes[index]
+  (Node { ..node, parent: 0 }, plant.vine.nodes[node.parent].at)
+}
+
+test "wherever a grown vine is cut, just what's beyond the cut goes" {
+  set_time_limit(120s)
+  before = grown(room.study, each(1, 2), 3 * week)
+  all = List.filled_by(before.vine.nodes.size, index => index)
+  for piece in all[1..] {
+    var plant = copy before
+    plant.cut(piece)
+    kept = all.filter(node => not is_beyond(before, node, piece))
+    leaves = kept.count(node => before.vine.nodes[node].leaf is not none)
+    if leaves < 2 {
+      expect plant == before
+      continue
+    }
+
+    expect List.filled_by(plant.vine.nodes.size, node => in_room(plant, node))
+      == kept.map(node => in_room(before, node))
+    expect plant.vine.stored == before.vine.stored * leaves / before.vine.leaf_count()
+    expect plant.tips.filter(tip => tip.id < before.next_tip_id)
+      == before.tips.filter_map(tip => Tip { ..tip, node: try kept.find(tip.node) })
+  }
+}
+
+test "a stem that has lost its hold to a cut sags afterward" {
+  var sketch = forked()
+  sketch.vine.nodes[20].hold = sketch.vine.nodes[20].at
+  var held = sketch.plant(), cut = sketch.plant()
+  cut.cut(20)
+  expect cut.vine.nodes[19].at == held.vine.nodes[19].at
+  live(edit held, 10)
+  live(edit cut, 10)
+  expect held.vine.nodes[19].at == sketch.vine.nodes[19].at
+  expect cut.vine.nodes[19].at.y > held.vine.nodes[19].at.y
 }
 
 test "a stake drops onto what's under it, and can't be put through a shelf" {
@@ -183,6 +273,7 @@ test "in any room, the vine is whole, clear of shelves and paid for" (
   pieces: [Piece; 9],
   root: (Column, Row),
   seed: u32,
+  is_pruned: Bool,
 ) {
   set_time_limit(120s)
   drawing = cluttered(pieces, root)
@@ -200,5 +291,7 @@ test "in any room, the vine is whole, clear of shelves and paid for" (
       plant.move_stake(0, Cell { column: piece.column, row: piece.row })
       if plant.tips.first() is some(tip) { plant.pinch(tip.id) }
     }
+
+    if is_pruned and plant.tick % 700 == 0 { plant.cut(seed % plant.vine.nodes.size) }
   }
 }

@@ -45,6 +45,37 @@ test "a vine from before the shears opens as it was, and one that's never cut gr
   expect grown(room.study, 1, 90 * day + day / 2) == plant
 }
 
+// The cuts that are allowed and leave the fewest leaves.
+fn hardest_cuts(plant: Plant) -> List<Size> {
+  pieces =
+    List.filled_by(plant.vine.nodes.size, piece => piece).filter(piece => plant.vine.can_cut(piece))
+  lost = pieces.map(
+    piece => plant.vine.branch(piece).count(node => plant.vine.nodes[node].leaf is not none)
+  )
+  most = lost.max()
+  List.filled_by(pieces.size, at => at).filter(at => lost[at] == most).map(at => pieces[at])
+}
+
+test "an old vine that's cut back as far as it can be has 50 leaves two weeks later" {
+  set_time_limit(120s)
+
+  // The second was the slowest of 400 vines to come back, from just two leaves.
+  uncut = if each(true, false) {
+    ninety_days_old()
+  } else {
+    Diary.new(grown(room.study, 133, 90 * day + 25))
+  }
+
+  for piece in hardest_cuts(uncut.now) {
+    var diary = copy uncut
+    diary.record(:care(:cut(piece)))
+    expect diary.now.vine.leaf_count() < 50
+    expect decode(encode(0, diary)) == Pot { utc_offset: 0, diary }
+    diary.catch_up(diary.now.tick + 14 * day)
+    expect diary.now.vine.leaf_count() >= 50
+  }
+}
+
 test "a file that's changed or cut short is refused" (at: u16, flip: u8) {
   var contents = encode(0, tended(0))
   place = at % contents.size

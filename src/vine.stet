@@ -325,3 +325,47 @@ pub fn Vine.wither(edit self, gone: Size) -> Bool {
 pub fn renumbered(index: Size, gone: Size) -> Size {
   if index > gone { index - 1 } else { index }
 }
+
+// What a cut would leave. `places` says where each of the vine's nodes would be in `nodes`, and has
+// none for those that would fall.
+data Remains { nodes: List<Node>, places: List<Size?> }
+
+fn Vine.without(self, first: Size) -> Remains {
+  require 0 < first < @nodes.size
+
+  falling = @branch(first)
+  var nodes = List<Node>(), places = List<Size?>()
+  for index, node in @nodes {
+    if falling.has(index) {
+      places.push(none)
+    } else {
+      places.push(nodes.size)
+      nodes.push(Node { ..node, parent: places[node.parent] else panic("its parent stays too") })
+    }
+  }
+
+  Remains { nodes, places }
+}
+
+// Each node but the root is the end of a piece of stem. A cut has to leave two leaves, without
+// which the vine could starve.
+pub fn Vine.can_cut(self, piece: Size) -> Bool {
+  0 < piece < @nodes.size and @without(piece).nodes.count(node => node.leaf is not none) >= 2
+}
+
+// Takes away a piece and all that grows from it. The leaves that go take their share of the store.
+// Returns where each node now is in the list, with none for those that fell.
+pub fn Vine.cut(edit self, piece: Size) -> List<Size?> {
+  require @can_cut(piece)
+
+  leaves_before = @leaf_count()
+  Remains { nodes, places } = @without(piece)
+  @nodes = nodes
+  @stored = @stored * @leaf_count() / leaves_before
+  places
+}
+
+// Whether more than one stem goes on from a node. The root is its own parent, but not a stem.
+pub fn Vine.is_fork(self, index: Size) -> Bool {
+  @nodes[1..].count(node => node.parent == index) > 1
+}
