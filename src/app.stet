@@ -4,6 +4,7 @@ import ./diary { Care, Diary, Replay, left_alone, next }
 import ./geometry { Cell }
 import ./plant { Plant }
 import ./room { Stake }
+import ./shears { Motion, Shears }
 import ./ticks { day, week }
 
 pub type Mode =
@@ -11,6 +12,7 @@ pub type Mode =
   | pinching(tip: Int)
   // The stake stays where it was until it's put down.
   | carrying(index: Size, stake: Stake)
+  | pruning(Shears)
   | replaying(Showing)
 
 // How long a replay of a whole week takes.
@@ -104,13 +106,14 @@ pub fn App.finish(edit self, notice: Str = "") { (@mode, @notice) = (:watching, 
 
 pub fn App.clear_notice(edit self) { @notice = "" }
 
-// Where the tip or the stake that's in hand is.
+// Where the tip, the stake or the shears are.
 pub fn App.chosen_cell(self) -> Cell? {
   match @mode {
     :watching | :replaying(_) => none
     :pinching(id) =>
       @diary.now.vine.nodes[(try @diary.now.tips.first_where(tip => tip.id == id)).node].at.cell()
     :carrying(_, stake) => stake.foot.moved(0, -stake.height / 2)
+    :pruning(held) => held.cell
   }
 }
 
@@ -146,6 +149,18 @@ pub fn App.carry(edit self, columns: Int, rows: Int) {
   }
 }
 
+// The shears start at the most promising tip, or else at the root.
+pub fn App.take_up_shears(edit self) {
+  plant = @diary.now
+  node = plant.tips.first()?.node else 0
+  (@mode, @notice) = (:pruning(Shears(plant.vine, plant.vine.nodes[node].at.cell())), "")
+}
+
+pub fn App.move_shears(edit self, motion: Motion) {
+  :pruning(held) = @mode else return
+  (@mode, @notice) = (:pruning(held.after(@diary.now.vine, motion)), "")
+}
+
 // Pinches the chosen tip or puts the stake down. It's done at this tick and no earlier, so the vine
 // has to have caught up.
 pub fn App.confirm(edit self, tick: Int) {
@@ -159,7 +174,7 @@ pub fn App.confirm(edit self, tick: Int) {
   @keep_up(tick)
   if @lag > 0 { return }
   match @mode {
-    :watching | :replaying(_) => {}
+    :watching | :pruning(_) | :replaying(_) => {}
     :pinching(id) => {
       is_bud = @diary.now.tips.any(tip => tip.id == id and tip.length == 0)
       @tend(

@@ -30,6 +30,7 @@ pub const young_leaf = rgb(0xb4f078)
 pub const bright_leaf = rgb(0x5fd65a)
 pub const dying_leaf = rgb(0xd8b040)
 pub const shaded_leaf = rgb(0x2a8a48)
+pub const falling = rgb(0xff6a50)
 
 // Returns the color that's `part / whole` of the way to another, and stops at either end.
 pub fn Rgb.toward(self, other: Rgb, part: Int, whole: Int) -> Rgb {

@@ -9,7 +9,7 @@ import ./plant { Plant }
 import ./room { Room, Stake }
 import ./ticks { day }
 import ./tip
-import ./vine { Leaf, Node, can_join }
+import ./vine { Leaf, Node, Vine, can_join }
 
 // One character of the picture. If it has `dots`, they're drawn in place of its glyph.
 data Mark { glyph: Char = ' ', dots: u8 = 0, ink: Rgb = palette.frame, paper: Rgb }
@@ -17,15 +17,17 @@ data Mark { glyph: Char = ' ', dots: u8 = 0, ink: Rgb = palette.frame, paper: Rg
 type Picture { room: read Room, marks: List<Mark> }
 
 // What the owner has in hand.
-pub type Highlight = nothing | tip(Cell) | stake(Stake)
+pub type Highlight = nothing | tip(Cell) | stake(Stake) | shears(Cell, falling: List<Size>)
 
 // `progress` is how many thousandths of the plant's tick have gone by.
 pub fn draw(plant: Plant, progress: Int = 0, highlight: Highlight = :nothing) -> tui.Frame {
+  falling = if highlight is :shears(_, nodes) { copy nodes } else { List<Size>() }
   var picture = backdrop(plant)
   for stake in plant.stakes { picture.draw_stake(stake, palette.bamboo) }
   picture.draw_stems(plant)
-  picture.draw_tendrils(plant, progress)
+  picture.draw_tendrils(plant, progress, falling)
   picture.draw_leaves(plant)
+  picture.mark_falling(plant.vine, falling)
   var frame = picture.to_frame(plant.daylight())
   draw_highlight(plant.vine.room, highlight, edit frame)
   frame
@@ -42,7 +44,7 @@ fn draw_highlight(room: Room, highlight: Highlight, edit frame: tui.Frame) {
 
   match highlight {
     :nothing => {}
-    :tip(cell) => frame.put(cell.column, cell.row, "✂", style)
+    :tip(cell) | :shears(cell, _) => frame.put(cell.column, cell.row, "✂", style)
     :stake(stake) => for up in 0..stake.height {
       cell = stake.foot.moved(0, -up)
       frame.put(cell.column, cell.row, if room.is_open(cell) { "║" } else { "×" }, style)
@@ -130,7 +132,7 @@ fn Picture.draw_stems(edit self, plant: Plant) {
       .toward(palette.grown_stem, age, 3 * day)
       .toward(palette.old_wood, age - 7 * day, 14 * day)
     from = nodes[node.parent].at
-    for at in [from.halfway_to(node.at), node.at] {
+    for at in stem_dots(nodes, node) {
       // A stem passes in front of a stake on its way right, and behind it on its way left.
       is_hidden = node.at.x < from.x and plant.stakes.any(stake => stake.covers(at.cell()))
       if not is_hidden { @put_dot(at, ink) }
@@ -138,9 +140,34 @@ fn Picture.draw_stems(edit self, plant: Plant) {
   }
 }
 
+fn stem_dots(nodes: [Node], node: Node) -> [Point; 2] {
+  [nodes[node.parent].at.halfway_to(node.at), node.at]
+}
+
+// The cells where a piece of stem and its leaf are drawn, even if something is in front of them.
+pub fn cells_of(vine: Vine, piece: Size) -> List<Cell> {
+  node = vine.nodes[piece]
+  var cells = stem_dots(vine.nodes, node).map(at => at.cell())
+  if node.leaf is some(leaf) { cells.push(blade(vine.room, node, leaf).cell()) }
+  cells
+}
+
+// What a cut would take has glyphs of its own too, and is in front of what would stay.
+fn Picture.mark_falling(edit self, vine: Vine, falling: [Size]) {
+  nodes = falling.map(index => vine.nodes[index])
+  for node in nodes {
+    for at in stem_dots(vine.nodes, node) { @put_glyph(at.cell(), '×', palette.falling) }
+  }
+
+  for node in nodes {
+    leaf = node.leaf else continue
+    @put_glyph(blade(@room, node, leaf).cell(), '♤', palette.falling)
+  }
+}
+
 // From one tick to the next, a tendril is drawn making several whole circles as well, so that
 // someone who looks up from their work can see it move.
-fn Picture.draw_tendrils(edit self, plant: Plant, progress: Int) {
+fn Picture.draw_tendrils(edit self, plant: Plant, progress: Int, falling: [Size]) {
   turned = (8 * geometry.full_turn + tip.sweep_per_tick) * progress / 1000
   for growing in plant.tips {
     from = plant.vine.nodes[growing.node].at
@@ -150,7 +177,12 @@ fn Picture.draw_tendrils(edit self, plant: Plant, progress: Int) {
     for dots in 1..=tip.tendril_reach {
       at = from.plus(toward(angle, dots * dot))
       if not can_join(@room, last, at) { break }
-      @put_dot(at, palette.tendril)
+      if not falling.has(growing.node) {
+        @put_dot(at, palette.tendril)
+      } else if @marks[@room.index(at.cell())].dots == 0 {
+        @put_glyph(at.cell(), '~', palette.falling)
+      }
+
       last = at
     }
   }

@@ -6,6 +6,7 @@ import ./geometry { Cell }
 import ./light
 import ./picture
 import ./plant { Plant }
+import ./shears { Shears }
 import ./ticks { day, hour }
 import ./vine { leaf_cost, stem_cost }
 
@@ -26,15 +27,25 @@ pub fn show(edit app: App, tick: Int, progress: Int) {
     (columns, rows) => show_room(edit app, columns, rows, if is_live { progress } else { 0 })
   )
   ui.label(status(app))
-  ui.key_help()
+  show_help(app)
   match app.mode {
     :watching => watching_keys(edit app, tick)
     :pinching(_) => pinching_keys(edit app, tick)
     :carrying(_, _) => carrying_keys(edit app, tick)
+    :pruning(_) => pruning_keys(edit app)
     :replaying(showing) => replaying_keys(edit app, showing.is_paused)
   }
 
   if ui.is_pressed(:char('q'), help: "quit") { ui.quit() }
+}
+
+// `key_help` would list the four arrows one by one, and then the shears' keys wouldn't fit.
+fn show_help(app: App) {
+  if app.mode is not :pruning(_) { return ui.key_help() }
+  ui.row(gap: 2, () => {
+    ui.styled_text([tui.Run { text: "arrows" }, tui.Run { text: " move", style: ui.theme().muted }])
+    ui.key_help()
+  })
 }
 
 // Centers the picture. If it's too large, this shows a part, which the arrow keys move.
@@ -69,6 +80,7 @@ fn paste(drawn: tui.Frame, left: Int, top: Int, edit frame: tui.Frame) {
 fn watching_keys(edit app: App, tick: Int) {
   if ui.is_pressed(:char('p'), help: "pinch a tip") { app.choose_tip(0) }
   if ui.is_pressed(:char('s'), help: "move a stake") { app.choose_stake() }
+  if ui.is_pressed(:char('c'), help: "cut it back") { app.take_up_shears() }
   if ui.is_pressed(:char('r'), help: "replay the week") {
     // The machine may have slept since the last beat.
     app.keep_up(tick)
@@ -99,6 +111,22 @@ fn carrying_keys(edit app: App, tick: Int) {
   if ui.is_pressed(:escape, help: "cancel") { app.finish() }
 }
 
+fn pruning_keys(edit app: App) {
+  if ui.is_pressed(:char('c'), help: "next stem") { app.move_shears(:next_piece) }
+  if ui.is_pressed(:char('b'), help: "back to fork") { app.move_shears(:toward_root) }
+  if (arrow() else stride()) is some((columns, rows)) { app.move_shears(:shift(columns, rows)) }
+  if ui.is_pressed(:escape, help: "put away") { app.finish() }
+}
+
+// The columns and rows of H, J, K or L.
+fn stride() -> (Int, Int)? {
+  if ui.is_pressed(:char('H')) { return (-5, 0) }
+  if ui.is_pressed(:char('L')) { return (5, 0) }
+  if ui.is_pressed(:char('K')) { return (0, -5) }
+  if ui.is_pressed(:char('J')) { return (0, 5) }
+  none
+}
+
 // The columns and rows of an arrow key, or of h, j, k or l.
 fn arrow() -> (Int, Int)? {
   if ui.is_pressed(:left) or ui.is_pressed(:char('h')) { return (-1, 0) }
@@ -110,6 +138,7 @@ fn arrow() -> (Int, Int)? {
 
 fn highlight(app: App) -> picture.Highlight {
   if app.mode is :carrying(_, stake) { return :stake(stake) }
+  if app.mode is :pruning(held) { return :shears(held.cell, held.falling(app.diary.now.vine)) }
   if app.chosen_cell() is some(cell) { :tip(cell) } else { :nothing }
 }
 
@@ -147,12 +176,20 @@ fn status(app: App) -> Text {
     return "Carry the stake with the arrow keys. It drops onto what's below."
   }
 
+  if app.mode is :pruning(held) { return shears_status(plant, held) }
   if app.lag < 0 {
     return "The clock has gone back. The vine is waiting for it."
   }
 
   leaves = plant.vine.leaf_count().with_noun("leaf", "leaves")
   "{date(plant)} · {leaves} · {plant.tips.size.with_noun("tip", "tips")} · energy {gauge(plant)}"
+}
+
+fn shears_status(plant: Plant, held: Shears) -> Text {
+  piece = held.piece else return "There's no stem here."
+  fall = shears.fall(plant, piece)
+  if not fall.is_allowed { return "{fall.counts()}: too few leaves would be left." }
+  "{fall.counts()} would fall."
 }
 
 fn timeline(showing: Showing) -> Text {

@@ -1,6 +1,7 @@
 // A Session runs the view with no terminal.
 import ./diary { Diary }
-import ./helpers { grown }
+import ./geometry
+import ./helpers { Sketch, forked, grown }
 import ./room
 import ./ticks { week }
 
@@ -159,7 +160,7 @@ test "a stake can't be carried out of the room" {
 test "Esc leaves the vine as it was" {
   var desk = Desk()
   before = desk.screen()
-  _ = desk.press(each("pl", "sllk"))
+  _ = desk.press(each("pl", "sllk", "cHbc"))
   expect desk.press("\x1b") == before and desk.app.diary.events.is_empty()
 }
 
@@ -275,4 +276,138 @@ test "a replay can be paused or left, and the vine grows on behind it" {
   _ = desk.press(" ")
   expect desk.wait(1s).contains("Replay")
   expect desk.press(each("\x1b", "r")).contains("Day 14")
+}
+
+fn desk_with(plant: Plant) -> Desk {
+  var desk = Desk {
+    app: App.new(Diary.new(plant)),
+    session: ui.Session.new((80, 24)),
+    tick: plant.tick,
+  }
+
+  _ = desk.screen()
+  desk
+}
+
+fn Desk.status(edit self) -> Text { copy @screen().lines()[22] }
+
+fn Desk.shears(self) -> Shears {
+  :pruning(held) = @app.mode else panic("the shears aren't in hand")
+  held
+}
+
+// Takes up the shears if need be, and walks them to a cell.
+fn Desk.go_to(edit self, cell: Cell) {
+  if @app.mode is :watching { _ = @press("c") }
+  (columns, rows) = (cell.column - @shears().cell.column, cell.row - @shears().cell.row)
+  across = (if columns < 0 { "h" } else { "l" }).repeat(columns.abs())
+  _ = @press(across + (if rows < 0 { "k" } else { "j" }).repeat(rows.abs()))
+}
+
+fn Desk.choose(edit self, piece: Size) {
+  @go_to(@app.diary.now.vine.nodes[piece].at.cell())
+  for _ in 0..20 {
+    if @shears().piece == piece { return }
+    _ = @press("c")
+  }
+
+  panic("it was never offered")
+}
+
+test "c takes up the shears at the tip that p offers first, or else at the root" {
+  var desk = Desk()
+  _ = desk.press("p")
+  offered = desk.app.chosen_cell()
+  expect desk.press("\x1bc").contains("✂") and desk.app.chosen_cell() == offered
+
+  var bare = desk_with(Sketch { ..forked(), tips: [] }.plant())
+  _ = bare.press("c")
+  expect bare.shears().cell == Cell { column: 2, row: 10 }
+}
+
+test "the shears move by one cell or five, past shelves but not out of the room" {
+  var desk = Desk()
+  desk.go_to(Cell { column: 30, row: 15 })
+  (keys, column, row) = each(
+    ("hk", 29, 14),
+    ("lj", 31, 16),
+    ("\x1b[D\x1b[A", 29, 14),
+    ("\x1b[C\x1b[B", 31, 16),
+    ("HK", 25, 10),
+    ("LJ", 35, 20),
+    ("kk", 30, 13),
+    ("hHHHHHHKKKKk", 0, 0),
+    ("LLLLLLLLLLlJJj", 79, 21),
+  )
+  _ = desk.press(keys)
+  expect desk.shears().cell == Cell { column, row }
+}
+
+test "the view follows the shears" {
+  var desk = Desk(30, 14)
+  corner = desk.press("c" + "LK".repeat(16))
+  expect corner.contains("✂") and corner.contains("┐")
+}
+
+test "what would fall is marked with glyphs of its own, and counted" {
+  var desk = desk_with(forked().plant())
+  desk.choose(15)
+  expect desk.status() == "6 pieces, 2 leaves and 1 tip would fall."
+  expect desk.screen().lines()[7..13].map(line => copy line[12..]) == [
+    "         ⢀⢤",
+    "         ⠁⢸•",
+    "          ⢸",
+    "          ⢸•",
+    "⠠⠤⠤⠤⠤⠤⠤⠤⠤⠤⠼⠤⠤⠤⠤✂×××××~~",
+    "   •  •  •  •  ♤  ♤",
+  ]
+}
+
+test "b goes back a fork at a time, and stops at the piece that starts at the root" {
+  var desk = desk_with(forked().plant())
+  (start, stops) = each((15, [11, 1, 1]), (25, [21, 1, 1]), (10, [1, 1, 1]))
+  desk.choose(start)
+  for stop in stops {
+    _ = desk.press("b")
+    expect desk.shears().piece == stop
+    expect desk.shears().cell == desk.app.diary.now.vine.nodes[stop].at.cell()
+  }
+}
+
+test "a leaf chooses its piece, but the root's leaf chooses nothing" {
+  var sketch = forked()
+  sketch.add_leaves([0])
+  var desk = desk_with(sketch.plant())
+  desk.go_to(Cell { column: 17, row: 11 })
+  expect desk.shears().piece == 15
+  desk.go_to(Cell { column: 2, row: 11 })
+  expect desk.status() == "There's no stem here."
+}
+
+// A stem runs to the right, and has 40 pieces from column 10 on. Another slants down across it
+// there, and has 5.
+fn crossed() -> Sketch {
+  var sketch = Sketch()
+  sketch.add_stem(0, geometry.right, 47)
+  sketch.add_stem(3, geometry.up, 3)
+  sketch.add_stem(50, 30 * geometry.degree, 10)
+  sketch.add_leaves([1, 2])
+  sketch
+}
+
+test "where stems cross, the smaller cut comes first, and c goes round them" {
+  var desk = desk_with(crossed().plant())
+  desk.go_to(Cell { column: 10, row: 10 })
+  smaller = desk.screen()
+  expect desk.status() == "5 pieces, 0 leaves and 0 tips would fall." and smaller.count("×") == 4
+  expect desk.press("c").count("×") == 39 and desk.status().starts_with("40 pieces")
+  expect desk.press("c") == smaller
+}
+
+test "the help line has all of the keys at 80 columns" {
+  var desk = Desk()
+  expect desk.screen().lines()[23]
+    == "p pinch a tip  s move a stake  c cut it back  r replay the week  q quit"
+  expect desk.press("c").lines()[23]
+    == "arrows move  c next stem  b back to fork  escape put away  q quit"
 }
