@@ -36,6 +36,27 @@ test "a bare stem dies back to its fork, and the tip on the other branch keeps i
   expect vine.nodes.map(node => node.parent) == [0, 0, 1, 2, 3]
 }
 
+// This gives each node a name of its own, in a field that dying back doesn't look at.
+fn named(vine: Vine) -> Vine {
+  var saved = vine.stand_in()
+  for index, edit node in saved.nodes { node.depth = index }
+  Vine.from_stand_in(saved) else panic("only the names are new")
+}
+
+test "every node is found again after others have died back, unless it's one of them" {
+  set_time_limit(120s)
+  plant = grown(room.study, each(1, 2), 5 * week)
+  before = named(plant.vine)
+  var vine = copy before
+  var tips = copy plant.tips
+  shed_old_leaves(edit vine, plant.tick + week)
+  for _ in 0..each(1, 20) { die_back(edit vine, edit tips) }
+  expect vine.nodes.size < before.nodes.size
+  for index in 0..before.nodes.size {
+    expect vine.find_again(before, index) == vine.nodes.find_where(node => node.depth == index)
+  }
+}
+
 test "after months, the vine is still growing, and has leveled off at about 590 pieces" {
   set_time_limit(120s)
   var plant = grown(room.study, each(1, 2), 4 * week), sizes = List<Int>()

@@ -69,11 +69,16 @@ pub fn App.shown(self) -> read Plant {
 // and the keys keep working.
 pub fn App.keep_up(edit self, tick: Int) {
   claim kept_up(old @diary.now, tick) == @diary.now and @lag == tick - @diary.now.tick
-  claim if old @mode is not :pinching(_) { @mode == old @mode }
+  claim if old @mode is not :pinching(_) | :pruning(_) { @mode == old @mode }
 
+  before = @diary.now
   @diary.catch_up(min(tick, @diary.now.tick + week))
   @lag = tick - @diary.now.tick
   if @mode is :pinching(_) and @chosen_cell() is none { @finish("That tip has stopped growing.") }
+  if @mode is :pruning(held) {
+    @mode =
+      :pruning(held.following(before, @diary.now) else return @finish("That stem has died back."))
+  }
 }
 
 // The plant after one call of `keep_up`.

@@ -256,6 +256,9 @@ fn audit(drawing: [List<u8>], before: Plant, now: Plant) {
     }
   }
 
+  // The shears rely on this to tell one piece from another.
+  expect Set.of(nodes[1..].map(node => (node.parent, node.born))).size == nodes.size - 1
+
   stems = nodes.count(node => node.born == now.tick)
   leaves = nodes.count(node => node.leaf?.born == now.tick)
   lit = nodes.sum(node => if node.leaf is some(leaf) and leaf.born < now.tick {

@@ -44,6 +44,12 @@ pub fn Shears.after(self, vine: Vine, motion: Motion) -> Shears {
   }
 }
 
+// The same shears after the plant has lived on from `before`, or none if their piece has died back.
+pub fn Shears.following(self, before: Plant, now: Plant) -> Shears? {
+  piece = @piece else return self
+  @on(now.vine, try now.vine.find_again(before.vine, piece))
+}
+
 // Chooses a piece, and goes to its end unless it's in this cell already.
 fn Shears.on(self, vine: Vine, piece: Size) -> Shears {
   is_here = picture.cells_of(vine, piece).has(@cell)

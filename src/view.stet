@@ -186,7 +186,11 @@ fn status(app: App) -> Text {
 }
 
 fn shears_status(plant: Plant, held: Shears) -> Text {
-  piece = held.piece else return "There's no stem here."
+  piece = held.piece else {
+    if shears.choices(plant.vine, held.cell).is_empty() { return "There's no stem here." }
+    return "Nothing is chosen. Move the shears, or press c."
+  }
+
   fall = shears.fall(plant, piece)
   if not fall.is_allowed { return "{fall.counts()}: too few leaves would be left." }
   "{fall.counts()} would fall."

@@ -1,7 +1,7 @@
 // A Session runs the view with no terminal.
 import ./diary { Diary }
 import ./geometry
-import ./helpers { Sketch, forked, grown }
+import ./helpers { Sketch, buds, forked, grown, live }
 import ./room
 import ./ticks { week }
 
@@ -410,4 +410,61 @@ test "the help line has all of the keys at 80 columns" {
     == "p pinch a tip  s move a stake  c cut it back  r replay the week  q quit"
   expect desk.press("c").lines()[23]
     == "arrows move  c next stem  b back to fork  escape put away  q quit"
+}
+
+fn Desk.pass(edit self, ticks: Int) {
+  @tick += ticks
+  _ = @wait(1s)
+}
+
+// A bare stem, 1 to 5, which dies back by a piece an hour, and a younger shoot, 6 to 11, that's
+// growing.
+fn dying_and_growing() -> Sketch {
+  var sketch = Sketch()
+  sketch.add_stem(0, geometry.down, 5)
+  sketch.add_stem(0, geometry.right, 6)
+  for edit node in sketch.vine.nodes[1..=5] { node.born = -day }
+  sketch.add_leaves([6, 7, 10])
+  sketch.add_tip(11)
+  (sketch.vine.stored, sketch.tick) = (9000, 8 * hour)
+  sketch
+}
+
+test "the shears stay on their piece as another stem dies back, and the counts rise" {
+  var desk = desk_with(dying_and_growing().plant())
+  desk.choose(9)
+  cell = desk.shears().cell
+  expect desk.status() == "3 pieces, 1 leaf and 1 tip would fall."
+  desk.pass(3 * hour)
+  expect desk.shears().piece == 6 and desk.shears().cell == cell
+
+  // The second tip is a bud that has woken on the shoot.
+  expect buds(desk.app.diary.now).any(node => node >= 6)
+  expect desk.status() == "6 pieces, 2 leaves and 2 tips would fall."
+}
+
+test "if their piece dies back, the shears are put away" {
+  var desk = desk_with(dying_and_growing().plant())
+  desk.choose(4)
+  desk.pass(hour)
+  expect desk.shears().piece == 4
+  desk.pass(hour)
+  expect desk.app.mode is :watching and desk.status() == "That stem has died back."
+}
+
+test "the shears go with their piece as it sags" {
+  var desk = desk_with(forked().plant())
+  desk.choose(20)
+  desk.pass(hour)
+  expect desk.shears().piece == 20 and desk.shears().cell.row > 10
+  expect picture.cells_of(desk.app.diary.now.vine, 20).has(desk.shears().cell)
+}
+
+test "a stem that grows into the shears' cell isn't chosen until c is pressed" {
+  var desk = desk_with(dying_and_growing().plant()), later = dying_and_growing().plant()
+  live(edit later, 3 * hour)
+  desk.go_to(later.vine.nodes[later.tips[0].node].at.cell())
+  expect desk.status() == "There's no stem here."
+  desk.pass(3 * hour)
+  expect desk.status().starts_with("Nothing is chosen") and desk.press("c").contains("would fall")
 }

@@ -326,6 +326,24 @@ pub fn renumbered(index: Size, gone: Size) -> Size {
   if index > gone { index - 1 } else { index }
 }
 
+// Where a node of `before` is in this vine, which has grown from it, or none if it has died back.
+// Nodes keep their order, and no two grow from the same parent in the same tick.
+pub fn Vine.find_again(self, before: Vine, sought: Size) -> Size? {
+  var places: List<Size?> = [0], next: Size = 1
+  for node in before.nodes[1..=sought] {
+    if @nodes.get(next) is some(now)
+        and now.born == node.born
+        and places[node.parent] == now.parent {
+      places.push(next)
+      next += 1
+    } else {
+      places.push(none)
+    }
+  }
+
+  places[sought]
+}
+
 // What a cut would leave. `places` says where each of the vine's nodes would be in `nodes`, and has
 // none for those that would fall.
 data Remains { nodes: List<Node>, places: List<Size?> }
