@@ -77,6 +77,8 @@ None.
 - They stay on their piece while the vine grows, sags and dies back. If that piece dies back, they're
   put away with a notice.
 - If Enter or `y` has to catch up first, and that changes which pieces, leaves or tips would fall, or
-  whether the cut is allowed, nothing is cut and the new marks are shown.
+  whether the cut is allowed, nothing is cut and the new marks are shown. The same goes for an Enter
+  within a fifth of a second of such a change, since it was meant for the old marks.
+- While the vine can't be saved, the status line says so in front of the shears' counts or question.
 - A built-in room's vine that's cut back as far as it can be at 90 days has at least 50 leaves two
   weeks later.

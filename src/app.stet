@@ -4,7 +4,7 @@ import ./diary { Care, Diary, Replay, left_alone, next }
 import ./geometry { Cell }
 import ./plant { Plant }
 import ./room { Stake }
-import ./shears { Motion, Shears }
+import ./shears { Motion, Shears, Stage }
 import ./ticks { day, week }
 
 pub type Mode =
@@ -44,7 +44,7 @@ pub type App {
   pub readonly save_failed: Bool = false,
 }
   // Looking, choosing, carrying and replaying leave the vine alone.
-  claim every method except [keep_up, confirm, tend] { @diary == old @diary }
+  claim every method except [keep_up, confirm, cut, tend] { @diary == old @diary }
   // There's always the last week to replay.
   claim every method {
     @diary.start.tick <= max(old @diary.start.tick, @diary.now.tick - week)
@@ -202,6 +202,31 @@ spec fn care_asked(mode: Mode, plant: Plant) -> Care? {
     :carrying(index, stake) if plant.vine.room.fits(stake) => :move_stake(index, stake.foot)
     else => none
   }
+}
+
+// Cuts the chosen piece, or asks first if that's a large cut and it hasn't asked yet. It's done at
+// this tick, and only if the owner has seen what would fall now.
+pub fn App.cut(edit self, tick: Int) {
+  was_behind = @lag > 0
+  @keep_up(tick)
+  if was_behind or @lag > 0 { return }
+  :pruning(held) = @mode else return
+  piece = held.piece else return
+  if held.stage is :unseen { return @set_stage(:held_back) }
+
+  fall = shears.fall(@diary.now, piece)
+  if not fall.is_allowed { return }
+  if fall.is_large(@diary.now.vine) and held.stage is not :asking { return @set_stage(:asking) }
+  @tend(:cut(piece), "{fall.counts()} fell.")
+  @mode = :pruning(Shears { cell: held.cell, piece: none })
+}
+
+// Withdraws a large cut's question, or notes that new marks have been on the screen for long
+// enough.
+pub fn App.ready_shears(edit self) { @set_stage(:ready) }
+
+fn App.set_stage(edit self, stage: Stage) {
+  if edit @mode is :pruning(held) { held.stage = stage }
 }
 
 fn App.tend(edit self, care: Care, notice: Str) {

@@ -5,7 +5,16 @@ import ./picture
 import ./plant { Plant }
 import ./vine { Vine }
 
-pub data Shears { cell: Cell, piece: Size? }
+pub data Shears { cell: Cell, piece: Size?, stage: Stage = :ready }
+
+pub type Stage =
+  | ready
+  // A large cut is waiting for a yes.
+  | asking
+  // The marks have just changed by themselves, so the owner can't have seen them yet.
+  | unseen
+  // The owner tried to cut just then, and has been shown the new marks instead.
+  | held_back
 
 // Shears in this cell, on the piece whose cut would take the least.
 pub fn Shears.new(vine: Vine, cell: Cell) -> Shears {
@@ -47,7 +56,14 @@ pub fn Shears.after(self, vine: Vine, motion: Motion) -> Shears {
 // The same shears after the plant has lived on from `before`, or none if their piece has died back.
 pub fn Shears.following(self, before: Plant, now: Plant) -> Shears? {
   piece = @piece else return self
-  @on(now.vine, try now.vine.find_again(before.vine, piece))
+  found = try now.vine.find_again(before.vine, piece)
+  has_changed = fall(before, piece) != fall(now, found)
+    or (@stage is :asking and marks(before.vine, piece) != marks(now.vine, found))
+  Shears { ..@on(now.vine, found), stage: if has_changed { :unseen } else { @stage } }
+}
+
+fn marks(vine: Vine, piece: Size) -> Set<Cell> {
+  Set.of(vine.branch(piece).flat_map(index => picture.cells_of(vine, index)))
 }
 
 // Chooses a piece, and goes to its end unless it's in this cell already.
@@ -70,8 +86,8 @@ fn previous_fork(vine: Vine, from: Size) -> Size {
 // The nodes that a cut would take.
 pub fn Shears.falling(self, vine: Vine) -> List<Size> { vine.branch(@piece else return []) }
 
-// What a cut would take. `pieces` and `leaves` are the ticks at which each was born, and `tips` are
-// ids.
+// What a cut would take. Nodes move about in their list, so `pieces` and `leaves` are the ticks at
+// which each was born, and `tips` are ids. Whatever comes or goes on a branch changes one of them.
 pub data Fall { pieces: List<Int>, leaves: List<Int>, tips: List<Int>, is_allowed: Bool }
 
 pub fn fall(plant: Plant, piece: Size) -> Fall {
@@ -83,6 +99,9 @@ pub fn fall(plant: Plant, piece: Size) -> Fall {
     is_allowed: plant.vine.can_cut(piece),
   }
 }
+
+// Whether it's more than half of the vine's pieces.
+pub fn Fall.is_large(self, vine: Vine) -> Bool { 2 * @pieces.size > vine.nodes.size - 1 }
 
 pub fn Fall.counts(self) -> Text {
   pieces = @pieces.size.with_noun("piece", "pieces")

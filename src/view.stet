@@ -6,12 +6,16 @@ import ./geometry { Cell }
 import ./light
 import ./picture
 import ./plant { Plant }
-import ./shears { Shears }
+import ./shears { Shears, Stage }
 import ./ticks { day, hour }
 import ./vine { leaf_cost, stem_cost }
 
 const frame_time = 33ms
 const idle_frame_time = 1s
+
+// A timer that's due goes ahead of a key that's waiting, as it may when the machine wakes. So an
+// Enter that comes this soon after the marks have changed was meant for the old ones.
+const time_to_see = 200ms
 
 // This runs again after every key or timer, so it changes the state only inside a handler. `tick`
 // and `progress` are the time now.
@@ -32,7 +36,8 @@ pub fn show(edit app: App, tick: Int, progress: Int) {
     :watching => watching_keys(edit app, tick)
     :pinching(_) => pinching_keys(edit app, tick)
     :carrying(_, _) => carrying_keys(edit app, tick)
-    :pruning(_) => pruning_keys(edit app)
+    :pruning(held) if held.stage is :asking => asking_keys(edit app, tick)
+    :pruning(held) => pruning_keys(edit app, tick, held.stage)
     :replaying(showing) => replaying_keys(edit app, showing.is_paused)
   }
 
@@ -41,7 +46,7 @@ pub fn show(edit app: App, tick: Int, progress: Int) {
 
 // `key_help` would list the four arrows one by one, and then the shears' keys wouldn't fit.
 fn show_help(app: App) {
-  if app.mode is not :pruning(_) { return ui.key_help() }
+  if not (app.mode is :pruning(held) and held.stage is not :asking) { return ui.key_help() }
   ui.row(gap: 2, () => {
     ui.styled_text([tui.Run { text: "arrows" }, tui.Run { text: " move", style: ui.theme().muted }])
     ui.key_help()
@@ -111,11 +116,24 @@ fn carrying_keys(edit app: App, tick: Int) {
   if ui.is_pressed(:escape, help: "cancel") { app.finish() }
 }
 
-fn pruning_keys(edit app: App) {
+fn pruning_keys(edit app: App, tick: Int, stage: Stage) {
+  if stage is :unseen and ui.after("marks {app.diary.now.tick}", time_to_see) { app.ready_shears() }
   if ui.is_pressed(:char('c'), help: "next stem") { app.move_shears(:next_piece) }
   if ui.is_pressed(:char('b'), help: "back to fork") { app.move_shears(:toward_root) }
+  if ui.is_pressed(:enter, help: "cut") { app.cut(tick) }
   if (arrow() else stride()) is some((columns, rows)) { app.move_shears(:shift(columns, rows)) }
   if ui.is_pressed(:escape, help: "put away") { app.finish() }
+}
+
+fn asking_keys(edit app: App, tick: Int) {
+  if ui.is_pressed(:char('y'), help: "cut it") { app.cut(tick) }
+  if ui.is_pressed(:escape, help: "keep it") { app.ready_shears() }
+
+  // Any other key withdraws the question too. It's passed on, so that q and Ctrl-C still quit.
+  ui.on_event(event => {
+    if event is :key(_, _) | :paste(_) { app.ready_shears() }
+    false
+  })
 }
 
 // The columns and rows of H, J, K or L.
@@ -161,7 +179,15 @@ fn margin(size: Int, available: Int, focus: Int) -> Int {
 
 fn status(app: App) -> Text {
   plant = app.diary.now
-  if app.save_failed { return "Can't save the vine. Still trying." }
+  if app.save_failed {
+    // The shears still work, so their counts and their question can't wait.
+    if app.mode is :pruning(held) and held.piece is not none and app.lag <= 0 {
+      return "Can't save. {shears_status(plant, held)}"
+    }
+
+    return "Can't save the vine. Still trying."
+  }
+
   if app.lag > 0 {
     return "Catching up: {app.lag.ceil_div(day).with_noun("day", "days")} to go"
   }
@@ -193,7 +219,11 @@ fn shears_status(plant: Plant, held: Shears) -> Text {
 
   fall = shears.fall(plant, piece)
   if not fall.is_allowed { return "{fall.counts()}: too few leaves would be left." }
-  "{fall.counts()} would fall."
+  match held.stage {
+    :ready | :unseen => "{fall.counts()} would fall."
+    :asking => "Cut over half of the vine: {fall.counts()}? (y/n)"
+    :held_back => "Not cut: it has changed. Now {fall.counts()} would fall."
+  }
 }
 
 fn timeline(showing: Showing) -> Text {

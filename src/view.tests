@@ -1,7 +1,7 @@
 // A Session runs the view with no terminal.
 import ./diary { Diary }
 import ./geometry
-import ./helpers { Sketch, buds, forked, grown, live }
+import ./helpers { Sketch, buds, forked, grown, live, tally }
 import ./room
 import ./ticks { week }
 
@@ -409,7 +409,7 @@ test "the help line has all of the keys at 80 columns" {
   expect desk.screen().lines()[23]
     == "p pinch a tip  s move a stake  c cut it back  r replay the week  q quit"
   expect desk.press("c").lines()[23]
-    == "arrows move  c next stem  b back to fork  escape put away  q quit"
+    == "arrows move  c next stem  b back to fork  enter cut  escape put away  q quit"
 }
 
 fn Desk.pass(edit self, ticks: Int) {
@@ -467,4 +467,180 @@ test "a stem that grows into the shears' cell isn't chosen until c is pressed" {
   expect desk.status() == "There's no stem here."
   desk.pass(3 * hour)
   expect desk.status().starts_with("Nothing is chosen") and desk.press("c").contains("would fall")
+}
+
+fn Desk.cuts(self) -> Int { @app.diary.events.count(event => event is :care(:cut(_))) }
+
+test "Enter cuts what's marked, says what fell, and then has nothing to cut" {
+  var desk = desk_with(forked().plant())
+  desk.choose(15)
+  desk.app.mark_saved()
+  cell = desk.shears().cell
+  cut = desk.press("\r")
+  expect desk.status() == "6 pieces, 2 leaves and 1 tip fell." and desk.app.needs_saving()
+  expect tally(desk.app.diary.now) == (22, 6, 7500) and buds(desk.app.diary.now) == [14, 11]
+  expect desk.shears() == Shears { cell, piece: none } and not cut.contains("×")
+  expect desk.press("\r\r") == cut and desk.cuts() == 1
+}
+
+test "after a cut where stems cross, the other isn't chosen until the shears move or c is pressed" {
+  var desk = desk_with(crossed().plant())
+  desk.go_to(Cell { column: 10, row: 10 })
+  _ = desk.press("\r\rb\r")
+  expect desk.cuts() == 1 and desk.status().starts_with("Nothing is chosen")
+  expect desk.press(each("c", "jk")).contains("40 pieces")
+}
+
+test "a cut of just half doesn't ask" {
+  var desk = desk_with(forked().plant())
+  desk.choose(25)
+  expect desk.press("b\r").contains("8 pieces, 2 leaves and 1 tip fell.")
+  expect tally(desk.app.diary.now) == (20, 6, 7500) and buds(desk.app.diary.now).is_empty()
+  desk.choose(11)
+  expect desk.press("\r").contains("10 pieces, 3 leaves and 1 tip fell.")
+  expect tally(desk.app.diary.now) == (10, 3, 3750) and buds(desk.app.diary.now) == [10, 7]
+}
+
+test "a cut that would leave under two leaves is refused, and so is one where there's no stem" {
+  var desk = desk_with(forked().plant())
+  if each(1, 6, none) is some(piece) {
+    desk.choose(piece)
+    expect desk.status().ends_with(": too few leaves would be left.")
+  } else {
+    desk.go_to(Cell { column: 40, row: 3 })
+    expect desk.status() == "There's no stem here."
+  }
+
+  before = desk.screen()
+  expect desk.press("\r") == before and desk.press("y") == before and desk.cuts() == 0
+}
+
+test "a cut of over half asks first, and y goes ahead" {
+  var desk = desk_with(forked().plant())
+  desk.choose(7)
+  expect desk.press("y").contains("22 pieces, 6 leaves and 2 tips would fall.")
+  expect desk.press("\r").lines()[23] == "y cut it  escape keep it  q quit" and desk.cuts() == 0
+  expect desk.status() == "Cut over half of the vine: 22 pieces, 6 leaves and 2 tips? (y/n)"
+  _ = desk.press("y")
+  expect tally(desk.app.diary.now) == (6, 2, 2500) and buds(desk.app.diary.now) == [6, 3]
+}
+
+test "any other key withdraws the question, and does nothing else" {
+  var desk = desk_with(forked().plant())
+  desk.choose(7)
+  before = desk.screen()
+  _ = desk.press("\r")
+  key = each(
+    "\r",
+    "\x1b",
+    "n",
+    "Y",
+    "c",
+    "b",
+    "l",
+    "L",
+    "r",
+    " ",
+    "\t",
+    "\x1b[C",
+    "\x01",
+    "\x0c",
+    "\x1b[200~y\x1b[201~",
+  )
+  expect desk.press(key) == before and desk.press("y") == before and desk.cuts() == 0
+}
+
+test "q quits at the question, and cuts nothing" {
+  var desk = desk_with(forked().plant())
+  desk.choose(7)
+  _ = desk.press("\rq")
+  expect desk.session.has_quit() and desk.cuts() == 0
+}
+
+test "the counts and the question are shown even while the vine can't be saved" {
+  var desk = desk_with(forked().plant())
+  desk.choose(7)
+  desk.app.mark_save_failed()
+  expect desk.status() == "Can't save. 22 pieces, 6 leaves and 2 tips would fall."
+  expect desk.press("\r").contains("Can't save. Cut over half") and desk.status().ends_with("(y/n)")
+}
+
+test "an Enter that wakes the machine cuts nothing that has grown unseen, and the next one does" {
+  // A tall stem keeps the shoot under half of the vine.
+  var sketch = dying_and_growing()
+  sketch.add_stem(6, geometry.up, 16)
+  sketch.add_leaves([27])
+  var desk = desk_with(sketch.plant())
+  desk.choose(9)
+  desk.pass(hour)
+  _ = desk.wait(1s)
+  before = desk.status()
+  desk.tick += 6 * hour
+
+  // The timers may have run on while it slept, and then they're handled before the key.
+  desk.session.advance(each(0s, 6h))
+  expect desk.press("\r").contains("Not cut") and desk.cuts() == 0
+  fall = shears.fall(desk.app.diary.now, desk.shears().piece else panic("nothing is chosen"))
+  expect before.starts_with("4 pieces")
+    and fall.pieces.size > 4
+    and desk.status().contains(fall.counts())
+
+  pieces = desk.app.diary.now.vine.nodes.size
+  expect desk.press("\r").contains("{fall.counts()} fell.")
+  expect desk.app.diary.now.vine.nodes.size == pieces - fall.pieces.size
+}
+
+test "marks that changed while the owner watched are cut at the first Enter" {
+  var desk = desk_with(dying_and_growing().plant())
+  desk.choose(10)
+  desk.pass(hour)
+  _ = desk.wait(time_to_see)
+  expect desk.press("\r").contains("3 pieces, 1 leaf and 1 tip fell.")
+}
+
+test "Enter still cuts if catching up only moves the marks, or changes the rest of the vine" {
+  var desk = desk_with(each(forked(), Sketch { ..forked(), tick: hour - 1 }).plant())
+  desk.choose(15)
+  before = desk.app.diary.now
+  desk.tick += 2
+  expect desk.press("\r").contains("6 pieces, 2 leaves and 1 tip fell.")
+  expect desk.app.diary.now.vine.nodes[14].at != before.vine.nodes[14].at
+}
+
+test "a change in the marks withdraws the question, whether y or the beat finds it" {
+  // The first sags, and the second stays where it is and grows.
+  var sketch = forked()
+  if each(true, false) {
+    for end in [20, 28] { sketch.vine.nodes[end].hold = sketch.vine.nodes[end].at }
+    sketch.tick = 2 * hour
+  }
+
+  var desk = desk_with(sketch.plant())
+  desk.choose(7)
+  _ = desk.press("\r")
+  desk.tick += 10
+  if each(true, false) { _ = desk.wait(1s) }
+  expect desk.press("y").contains("would fall") and desk.press("y").contains("would fall")
+  expect desk.cuts() == 0
+}
+
+test "the question stands while the marks stay as they are" {
+  var desk = desk_with(crossed().plant())
+  desk.choose(4)
+  _ = desk.press("\r")
+  _ = desk.wait(1h)
+  expect desk.press("y").contains("44 pieces, 0 leaves and 0 tips fell.")
+}
+
+test "nothing is cut during a replay or a long catching up" {
+  var desk = older_desk()
+  if each(true, false) {
+    expect desk.press("rc\r").contains("Replay")
+  } else {
+    desk.tick += week + 1
+    expect desk.wait(1s).contains("Catching up")
+    expect desk.press("c\r").contains("would fall")
+  }
+
+  expect desk.cuts() == 0
 }
