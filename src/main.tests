@@ -326,6 +326,49 @@ test "what the owner did survives a power cut" with scenarios {
   })
 }
 
+// Makes the smallest cut at the most promising tip.
+fn make_a_cut(vine: HostProcess) {
+  vine.type_text("c")
+  expect shows(vine, "would fall")
+  vine.type_text("\r")
+  expect shows(vine, " fell.")
+}
+
+test "a cut outlasts a kill, and the vine catches up to one that was left open" with scenarios {
+  scenarios.run(main, autostart: false, () => {
+    quit(open())
+    write_file("twin/vine.pot", read_file_bytes("pot/vine.pot") else panic("it wasn't saved"))
+    write_file("uncut/vine.pot", read_file_bytes("pot/vine.pot") else panic("it wasn't saved"))
+    (watched, killed) = (open(), open("--home twin"))
+    for vine in [watched, killed] { make_a_cut(vine) }
+    scenarios.wait(1s)
+    killed.signal(:kill)
+    for _ in 0..8 {
+      move_clock(6h)
+      scenarios.wait(2s)
+    }
+
+    quit(watched)
+    for home in ["twin", "uncut"] { quit(open("--home {home}")) }
+    expect read_file_bytes("twin/vine.pot") == read_file_bytes("pot/vine.pot")
+    expect read_file_bytes("uncut/vine.pot") != read_file_bytes("pot/vine.pot")
+  })
+}
+
+test "Ctrl-C at a large cut's question quits, and cuts nothing" with scenarios {
+  scenarios.run(main, autostart: false, () => {
+    quit(open())
+    before = read_file_bytes("pot/vine.pot")
+    vine = open()
+
+    // This goes to the room's corner, and from there to just above the root.
+    vine.type_text("c" + "HK".repeat(16) + "LJ".repeat(3) + "\r")
+    expect shows(vine, "(y/n)")
+    vine.type_text("\x03")
+    expect vine.wait_for_exit(10s) == 130 and read_file_bytes("pot/vine.pot") == before
+  })
+}
+
 test "a power cut in the middle of a save leaves the old vine or the new one" with scenarios {
   scenarios.run(main, autostart: false, () => {
     vine = open()

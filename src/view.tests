@@ -644,3 +644,78 @@ test "nothing is cut during a replay or a long catching up" {
 
   expect desk.cuts() == 0
 }
+
+test "a replay shows the branch until the moment of the cut, and ends at today" {
+  var desk = desk_with(forked().plant())
+  desk.pass(day)
+  desk.choose(21)
+  before = desk.app.diary.now
+  expect desk.press("\r").contains(" fell.")
+  after = desk.app.diary.now
+  desk.pass(2 * day)
+
+  var replay = desk.app.diary.replay()
+  replay.play_until(day - 1)
+  expect diary.after(replay.plant, :tick) == before
+  replay.play_until(day)
+  expect replay.plant == after
+  replay.play_until(desk.tick)
+  expect replay.is_over() and replay.plant == desk.app.diary.now
+}
+
+// The cells that differ between two screens, above the status line.
+fn differences(before: Text, now: Text) -> List<Cell> {
+  var cells = List<Cell>()
+  for row in 0..22 {
+    (was, is_now) =
+      (before.lines()[row].pad_end(80).char_list(), now.lines()[row].pad_end(80).char_list())
+    for column in 0..80 {
+      if was[column] != is_now[column] { cells.push(Cell { column, row }) }
+    }
+  }
+
+  cells
+}
+
+test "on the screen, a cut changes only what was marked, and takes as much as was counted" (
+  places: [u16; 4],
+  backs: [Bool; 4],
+) {
+  set_time_limit(120s)
+  var desk = older_desk()
+  for round, place in places {
+    before = desk.app.diary.now
+    _ = desk.press("\x1b")
+    unmarked = desk.screen()
+    desk.go_to(before.vine.nodes[place % before.vine.nodes.size].at.cell())
+    marked = desk.press(if backs[round] { "b" } else { "c" })
+    promised = desk.status()
+    _ = desk.press("\ry")
+    now = desk.app.diary.now
+    if not promised.ends_with("would fall.") {
+      expect now == before
+      continue
+    }
+
+    counts = promised.words().filter_map(word => word.to_int())
+    expect counts == [
+      before.vine.nodes.size - now.vine.nodes.size,
+      before.vine.leaf_count() - now.vine.leaf_count(),
+      before.tips.count(tip => not now.tips.any(kept => kept.id == tip.id)),
+    ]
+
+    // The buds that wake have tendrils of their own.
+    woken = now.tips
+      .filter(tip => not before.tips.any(old_tip => old_tip.id == tip.id))
+      .map(tip => now.vine.nodes[tip.node].at.cell())
+    marks = differences(unmarked, marked)
+    for cell in differences(unmarked, desk.press("\x1b")) {
+      expect marks.has(cell)
+        or woken.any(
+          bud => (bud.column - cell.column).abs() <= 2 and (bud.row - cell.row).abs() <= 1
+        )
+    }
+
+    desk.pass(place % day)
+  }
+}
