@@ -207,6 +207,18 @@ spec fn care_asked(mode: Mode, plant: Plant) -> Care? {
 // Cuts the chosen piece, or asks first if that's a large cut and it hasn't asked yet. It's done at
 // this tick, and only if the owner has seen what would fall now.
 pub fn App.cut(edit self, tick: Int) {
+  claim kept_up(old @diary.now, tick) is some(present)
+    and if old @lag <= 0
+        and present.tick >= tick
+        and cut_asked(old @mode, old @diary.now, present) is some(piece) {
+          next(present, :care(:cut(piece))) == @diary.now
+            and @needs_saving()
+            and @mode is :pruning(held)
+            and held.piece is none
+        } else {
+          @diary.now == present
+        }
+
   was_behind = @lag > 0
   @keep_up(tick)
   if was_behind or @lag > 0 { return }
@@ -219,6 +231,19 @@ pub fn App.cut(edit self, tick: Int) {
   if fall.is_large(@diary.now.vine) and held.stage is not :asking { return @set_stage(:asking) }
   @tend(:cut(piece), "{fall.counts()} fell.")
   @mode = :pruning(Shears { cell: held.cell, piece: none })
+}
+
+// The piece that's to be cut, if the shears were on it in `shown`, and it would take just the same
+// now.
+spec fn cut_asked(mode: Mode, shown: Plant, now: Plant) -> Size? {
+  :pruning(held) = mode else return none
+  chosen = try held.piece
+  piece = try now.vine.find_again(shown.vine, chosen)
+  fall = shears.fall(now, piece)
+  is_confirmed =
+    held.stage is :asking and shears.marks(shown.vine, chosen) == shears.marks(now.vine, piece)
+  is_meant = is_confirmed or (held.stage is :ready | :held_back and not fall.is_large(now.vine))
+  if fall == shears.fall(shown, chosen) and fall.is_allowed and is_meant { piece } else { none }
 }
 
 // Withdraws a large cut's question, or notes that new marks have been on the screen for long

@@ -4,7 +4,7 @@
 import ./geometry { Cell }
 import ./plant { Plant }
 import ./ticks { week }
-import ./vine { cost_of_growth, leaves_on }
+import ./vine { cost_of_growth, is_cut, leaves_on }
 
 pub type Care = pinch(tip: Int) | move_stake(stake: Size, foot: Cell) | cut(piece: Size)
 pub type Event = tick | care(Care)
@@ -17,6 +17,10 @@ pub fn after(take before: Plant, event: Event) -> Plant {
   claim cost_of_growth(old before.vine.nodes, result.vine.nodes) + result.vine.stored
     <= old before.vine.stored
       + if event is :tick { 200 * leaves_on(old before.vine.nodes) } else { 0 }
+
+  claim if event is :care(:cut(piece)) and old before.vine.can_cut(piece) {
+    is_cut(old before.vine, piece, result.vine)
+  }
 
   var plant = before
   match event {

@@ -10,7 +10,8 @@ import ./support { Supports }
 import ./ticks { hour }
 import ./tip { Tip, promise }
 import ./vine {
-  Leaf, Vine, cost_of_growth, has_only_aged, has_only_grown, leaf_cost, leaves_on, stem_cost,
+  Leaf, Vine, cost_of_growth, has_only_aged, has_only_grown, is_cut, leaf_cost, leaves_on,
+  stem_cost,
 }
 import ./geometry { Cell }
 
@@ -183,6 +184,8 @@ pub fn Plant.pinch(edit self, id: Int) {
 // Cuts off a piece of stem and all that grows from it. Unless another stem goes on from the stump,
 // two buds wake on it. Nothing happens if the vine can't be cut there.
 pub fn Plant.cut(edit self, piece: Size) {
+  claim if (old @vine).can_cut(piece) { is_cut(old @vine, piece, @vine) } else { self == old self }
+
   if not @vine.can_cut(piece) { return }
   stump = @vine.nodes[piece].parent
   is_at_fork = @vine.is_fork(stump)

@@ -62,7 +62,7 @@ pub fn Shears.following(self, before: Plant, now: Plant) -> Shears? {
   Shears { ..@on(now.vine, found), stage: if has_changed { :unseen } else { @stage } }
 }
 
-fn marks(vine: Vine, piece: Size) -> Set<Cell> {
+pub fn marks(vine: Vine, piece: Size) -> Set<Cell> {
   Set.of(vine.branch(piece).flat_map(index => picture.cells_of(vine, index)))
 }
 

@@ -102,6 +102,46 @@ pub spec fn has_only_aged(before: Vine, now: Vine) -> Bool {
     and now.stored == before.stored
 }
 
+// Whether a node is `first`, or is on a stem that goes on from it.
+pub spec fn grows_from(nodes: [Node], index: Int, first: Int) -> Bool {
+  claim if result { first <= index }
+  decreases index
+
+  node = nodes.get(index) else return false
+  index == first or (node.parent < index and grows_from(nodes, node.parent, first))
+}
+
+// How many of the nodes before `end` would stay after a cut. For one that stays, that's its new
+// place.
+spec fn staying(nodes: [Node], piece: Int, end: Int) -> Int {
+  claim 0 <= result <= max(end, 0)
+  decreases max(end, 0)
+
+  if end <= 0 { return 0 }
+  staying(nodes, piece, end - 1) + if grows_from(nodes, end - 1, piece) { 0 } else { 1 }
+}
+
+// Of the nodes before `end`, just those that don't grow from the piece are left, each as it was and
+// joined to the same parent.
+spec fn keeps_the_rest(before: [Node], piece: Int, end: Int, now: [Node]) -> Bool {
+  now.size == staying(before, piece, end) and every index in 0..end {
+    if not grows_from(before, index, piece) {
+      before.get(index) is some(was)
+        and now.get(staying(before, piece, index)) is some(node)
+        and node.parent == staying(before, piece, was.parent)
+        and was == Node { ..node, parent: was.parent }
+    }
+  }
+}
+
+// A piece and all that grows from it have gone, with their leaves' share of the store, and nothing
+// else.
+pub spec fn is_cut(before: Vine, piece: Int, now: Vine) -> Bool {
+  keeps_the_rest(before.nodes, piece, before.nodes.size, now.nodes)
+    and 2 <= leaves_on(now.nodes) <= leaves_on(before.nodes)
+    and now.stored == before.stored * leaves_on(now.nodes) / leaves_on(before.nodes)
+}
+
 // Whether one piece of stem can run between two points. It's no longer than a cell, so the corners
 // of the box around it are in all of the cells that it could touch.
 pub fn can_join(room: Room, from: Point, to: Point) -> Bool {
@@ -177,9 +217,17 @@ pub fn Vine.leaf_count(self) -> Size { @nodes.count(node => node.leaf is not non
 
 // A node and all that grows from it, with parents before their children.
 pub fn Vine.branch(self, first: Size) -> List<Size> {
+  claim every index in 0..@nodes.size { result.has(index) == grows_from(@nodes, index, first) }
+
   var is_member = List.filled(@nodes.size, false), members: List<Size> = [first]
   is_member[first] = true
   for index in first + 1..@nodes.size {
+    invariant is_member.size == @nodes.size
+    invariant every at in 0..@nodes.size {
+      is_member[at] == (at < index and grows_from(@nodes, at, first))
+        and members.has(at) == is_member[at]
+    }
+
     if is_member[@nodes[index].parent] {
       is_member[index] = true
       members.push(index)
@@ -348,12 +396,34 @@ pub fn Vine.find_again(self, before: Vine, sought: Size) -> Size? {
 // none for those that would fall.
 data Remains { nodes: List<Node>, places: List<Size?> }
 
+spec fn are_joined(room: Room, nodes: [Node]) -> Bool {
+  every index in 1..nodes.size {
+    nodes[index].parent < index and can_join(room, nodes[nodes[index].parent].at, nodes[index].at)
+  }
+}
+
 fn Vine.without(self, first: Size) -> Remains {
   require 0 < first < @nodes.size
+  claim keeps_the_rest(@nodes, first, @nodes.size, result.nodes)
+  claim leaves_on(result.nodes) <= leaves_on(@nodes)
+  claim result.nodes.size > 0 and result.nodes[0] == @nodes[0] and are_joined(@room, result.nodes)
 
   falling = @branch(first)
   var nodes = List<Node>(), places = List<Size?>()
   for index, node in @nodes {
+    invariant keeps_the_rest(@nodes, first, index, nodes)
+    invariant places.size == index and every done in 0..index {
+      if places[done] is some(place) {
+        place == staying(@nodes, first, done) and not grows_from(@nodes, done, first)
+      } else {
+        grows_from(@nodes, done, first)
+      }
+    }
+
+    invariant leaves_on(nodes) <= leaves_on(@nodes[..index])
+    invariant if index > 0 { nodes.size > 0 and nodes[0] == @nodes[0] }
+    invariant are_joined(@room, nodes)
+
     if falling.has(index) {
       places.push(none)
     } else {
@@ -375,6 +445,7 @@ pub fn Vine.can_cut(self, piece: Size) -> Bool {
 // Returns where each node now is in the list, with none for those that fell.
 pub fn Vine.cut(edit self, piece: Size) -> List<Size?> {
   require @can_cut(piece)
+  claim is_cut(old self, piece, self)
 
   leaves_before = @leaf_count()
   Remains { nodes, places } = @without(piece)
