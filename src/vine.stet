@@ -222,7 +222,6 @@ pub fn Vine.branch(self, first: Size) -> List<Size> {
   var is_member = List.filled(@nodes.size, false), members: List<Size> = [first]
   is_member[first] = true
   for index in first + 1..@nodes.size {
-    invariant is_member.size == @nodes.size
     invariant every at in 0..@nodes.size {
       is_member[at] == (at < index and grows_from(@nodes, at, first))
         and members.has(at) == is_member[at]
