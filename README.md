@@ -41,6 +41,7 @@ It's best in a terminal of at least 80 by 24, with a font that has braille.
 |-|-|
 | `p` | Choose a tip with the arrows, and Enter pinches it. Two buds wake behind it. |
 | `s` | Pick up a stake (again for the next), carry it with the arrows, and Enter puts it down. |
+| `c` | Take up the shears, to cut a branch off or the whole vine back. |
 | `r` | Replay the last week in a minute. Space pauses. |
 | Arrows or `hjkl` | Look around, if the room is larger than the screen. |
 | Esc | Cancel, or leave the replay. |
@@ -51,6 +52,22 @@ keeps another one somewhere else. If `vine.pot` there is ever damaged, the progr
 `vine.spare`, and keeps the damaged file as `damaged-….pot`. To start again, quit and delete
 `vine.pot`. The last vine is then kept as `earlier-….pot`. To have it back, quit and rename that to
 `vine.pot`, and the vine that it replaces is kept in the same way.
+
+## Pruning
+With the shears (✂) in hand, all that would fall is marked: `×` for stem, `♤` for leaves and `~` for
+tendrils. The status line counts it.
+
+| Key | What it does |
+|-|-|
+| Arrows or `hjkl` | Move one cell. `HJKL` move five. |
+| `c` | Choose the next piece of stem in this cell. The smallest cut comes first. |
+| `b` | Slide back toward the root, a fork at a time. |
+| Enter | Cut. If that would take over half of the vine, it asks first, and `y` goes ahead. |
+| Esc | Put the shears away. |
+
+The leaves that fall take their share of the energy, and two have to stay. Unless the cut is at a fork,
+two buds wake on the stump. A release from before the shears can't open a vine that was cut in the
+last week.
 
 ## Drawing your own room
     cp rooms/study.txt mine.txt              # and edit it
@@ -74,19 +91,27 @@ keeps another one somewhere else. If `vine.pot` there is ever damaged, the progr
 
 ## What's proved
 - No point of a stem is in a shelf, in anything else that's solid, or outside the room. A stem's
-  growth or sag is checked before it's made, and doesn't happen if it would break this rule or the next.
-  No tick, pinch or move of a stake changes the room. Reading from the drawing what's solid is only
-  tested.
-- Unbroken stem leads from every leaf to the root, and the last two leaves never fall.
+  growth or sag is checked before it's made, and doesn't happen if it would break this rule or the
+  next. No tick, pinch, cut or move of a stake changes the room. Reading from the drawing what's solid
+  is only tested.
+- Unbroken stem leads from every leaf to the root, and the last two leaves never fall. Both hold
+  after a cut too.
 - In each five-minute tick, all new stem and leaves are paid for from what was stored and at most one
-  harvest. The store never goes below zero, and a pinch or a stake adds nothing to it. There's no
-  harvest at night, and a limit for each leaf by day. The exact amount, and that the vine does gather
-  and grow, are only tested.
+  harvest. The store never goes below zero, and a pinch, a cut or a stake adds nothing to it. There's
+  no harvest at night, and a limit for each leaf by day. The exact amount, and that the vine does
+  gather and grow, are only tested.
 - Catching up gives the same vine however often the program looks at the clock along the way, and
   whichever way the clock has moved. Each look gains a week, or all that's missing if that's less.
 - Once the vine has caught up, Enter makes the chosen pinch or move just once, at the present tick,
   and marks it to be saved. Before then it only catches up. Choosing, carrying and replaying don't
   change the vine. What a pinch or a moved stake does to the stems is only tested.
+- A cut takes the chosen piece and all that grows from it. Every other piece and leaf stays as it was,
+  and the store keeps just the share of the leaves that are left, rounded down. That a cut is refused
+  only if it would leave under two leaves, which tips go and which buds wake are only tested.
+- The shears cut once, at the present tick, and mark that to be saved. They don't during a replay or a
+  long catching up, before a large cut has been asked about, or if catching up has changed the list of
+  what would fall. Drawing up that list, finding the piece again after others have died back, what
+  counts as large, and the marks and counts on the screen are only tested.
 - A replay doesn't start while the vine is known to be behind the clock. It goes through the recorded
   events in order, and they lead to the vine as it was when the replay began. Recording an event
   doesn't rewrite earlier ones, and nothing under a week old is forgotten. The replay's pace and
@@ -107,5 +132,6 @@ Also only tested:
 - Light, shade and weather, circling, winding and sagging, which shoots are fed and when they stop,
   when leaves fall, the size at which the vine levels off, and the picture.
 - That the vine survives a damaged or unreadable file, a power cut during a save or a rescue, a full
-  disk, a signal and a second copy of the program, and that a file from the first release still opens.
+  disk, a signal and a second copy of the program, and that files from earlier releases still open.
+- That a vine that's never cut grows as it did before the shears, and that one cut back hard regrows.
 - That saving one vine never destroys another.
