@@ -1,13 +1,17 @@
 # Notes
 
 ## Open questions
-None.
+- What should `u` do if the stump has sagged or died back since the cut? That happens to about 4 cuts
+  in 100 within the hour. The branch can't then be just where it was, with the rest as it is now,
+  without breaking rule 3 or 4. For now it's joined on again if it can be, as "Taking a cut back" says.
+  The other choice is to refuse them all.
 
 ## Rules that must always hold
 1. My vine, pruned or not, grows the same whether I leave the program open or it catches up later.
-2. New growth never costs more energy than the leaves have stored, and cutting never gains any.
+2. New growth never costs more energy than the leaves have stored, and cutting never gains any,
+   even if the cut is taken back.
 3. A stem never passes through a shelf.
-4. Every living leaf stays connected to the root, after a cut too.
+4. Every living leaf stays connected to the root, after a cut or its taking back too.
 5. A replay shows what really happened, and watching it changes nothing.
 6. I never lose my vine, or what I did to it, to a crash, a damaged file or a second copy of the
    program.
@@ -34,7 +38,7 @@ None.
 - A stake that's put down drops onto what's below. It can't be put down through anything solid.
 - A vine that's less than a week old has a shorter replay, at the same speed.
 - A long absence is made up on the screen, a week at a time, and without asking, however long it
-  is. Pinching, cutting, putting a stake down and replaying do nothing until that's over.
+  is. Pinching, cutting, `u`, putting a stake down and replaying do nothing until that's over.
 - A notice stays for five seconds, or until a key replaces it. It waits its turn while the program
   is catching up or can't save.
 - If the clock goes back, the vine waits for it. What the owner does meanwhile still takes effect.
@@ -72,8 +76,9 @@ None.
 - A cut of more than half of the pieces asks first, and only `y` goes ahead. Any other key just
   withdraws the question, except that `q` and Ctrl-C still quit. Any change in the marks withdraws it
   too, though a tendril's circling doesn't.
-- After a cut, a notice says what fell, and the shears stay in their cell. If they have no piece, they
-  choose one only when they're moved or `c` is pressed, even if a stem grows into their cell.
+- After a cut, a notice says what fell and mentions `u`, and the shears stay in their cell. If they have
+  no piece, they choose one only when they're moved or `c` is pressed, even if a stem grows into their
+  cell.
 - They stay on their piece while the vine grows, sags and dies back. If that piece dies back, they're
   put away with a notice.
 - If Enter or `y` has to catch up first, and that changes which pieces, leaves or tips would fall, or
@@ -82,3 +87,23 @@ None.
 - While the vine can't be saved, the status line says so in front of the shears' counts or question.
 - A built-in room's vine that's cut back as far as it can be at 90 days has at least 50 leaves two
   weeks later.
+
+### Taking a cut back
+- `u` takes back the last cut, once and without asking, until the vine is twelve ticks older. So a cut
+  at 22:04 can be taken back until 23:00. Quitting in between makes no difference.
+- The branch comes back where it was, with its leaves, tips and tendrils, as old as if they had stayed
+  on. It doesn't make up the growth that it missed, and a leaf whose time ran out falls on the next
+  hour. The store gets back what the cut took, and the rest of the vine stays as it is.
+- The buds that the cut woke go, even one that a later pinch would have woken too.
+- A cut that's taken back before the next tick, with nothing done in between, leaves no trace in how
+  the vine grows.
+- If a stake has moved meanwhile, the branch lets go of where it was, and takes hold if it touches it.
+- If the stump's last piece has died back, it comes back too, with no leaf, and is counted.
+- If the stump has sagged out of reach, the branch's first pieces are drawn after it, each no farther
+  than it takes to join them. If that would put one through something solid, `u` is refused.
+- A notice counts what came back, and the shears stay in their cell with nothing chosen. If `u` is
+  refused, a notice says why, and the shears keep their piece. It says "too late" while the cut is in
+  the week's replay, and after that, that there's no cut to take back.
+- `u` works while watching or holding the shears, and the help line has it while there's a cut to take
+  back. At a large cut's question it only withdraws that, and anywhere else it does nothing.
+- A replay shows the branch gone from the cut until it was taken back.
