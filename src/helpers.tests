@@ -1,7 +1,9 @@
 import bytes { Bytes }
+import crc
 import ./geometry { Cell, Point }
 import ./plant { Plant }
 import ./room { Stake }
+import ./ticks
 import ./tip { Tip }
 import ./vine { Leaf, Node, SavedVine, Vine, stem_length }
 
@@ -60,6 +62,14 @@ pub fn Sketch.plant(self) -> Plant {
   bytes.try_decode<Plant>(bytes.encode(self)) else panic("it isn't a plant")
 }
 
+// A plant's bytes name its fields, so this goes by those that the first release had. They're all
+// that its growth depends on.
+pub fn checksum(plant: Plant) -> u32 {
+  Plant { seed, planted, tick, tips, stakes, next_tip_id, .. } = plant
+  sketch = Sketch { seed, planted, tick, vine: plant.vine.stand_in(), tips, stakes, next_tip_id }
+  crc.crc32(0, bytes.encode(sketch))
+}
+
 // The main stem has pieces 1 to 20, and runs to the right. A side shoot, 21 to 28, goes up from the
 // end of piece 10.
 pub fn forked() -> Sketch {
@@ -68,6 +78,15 @@ pub fn forked() -> Sketch {
   sketch.add_stem(10, geometry.up, 8)
   sketch.add_leaves([3, 6, 9, 12, 15, 18, 23, 26])
   for node in [20, 28] { sketch.add_tip(node) }
+  sketch
+}
+
+// The same, with the main stem holding on to a shelf below it, at ten in the evening.
+pub fn shelved() -> Sketch {
+  var sketch = Sketch { ..forked(), tick: 22 * ticks.hour }
+  sketch.vine.room =
+    room.parse("{" ".repeat(59)}:" + "\n".repeat(10) + "  @\n" + "=".repeat(40) + "\n".repeat(9))
+  for edit node in sketch.vine.nodes[1..=20] { node.hold = node.at.cell().moved(0, 1).center() }
   sketch
 }
 

@@ -10,7 +10,7 @@ import ./support { Supports }
 import ./ticks { hour }
 import ./tip { Tip, promise }
 import ./vine {
-  Leaf, Vine, cost_of_growth, has_only_aged, has_only_grown, is_cut, leaf_cost, leaves_on,
+  Leaf, Offcut, Vine, cost_of_growth, has_only_aged, has_only_grown, is_cut, leaf_cost, leaves_on,
   stem_cost,
 }
 import ./geometry { Cell }
@@ -20,6 +20,20 @@ const growing_time = 15
 
 const nodes_per_leaf = 3
 
+// For how many ticks a cut can be taken back.
+const healing_time = hour
+
+// What's needed to take a cut back. `tips` and `stakes` are as they were before it, and the buds
+// that it woke have the ids from `first_bud` up to, but not including, `next_tip_id`.
+pub data FreshCut {
+  tick: Int,
+  offcut: Offcut,
+  tips: List<Tip>,
+  stakes: List<Stake>,
+  first_bud: Int,
+  next_tip_id: Int,
+}
+
 pub type Plant {
   pub readonly seed: Int,
   pub readonly planted: Int,
@@ -27,14 +41,16 @@ pub type Plant {
   pub readonly vine: Vine,
   pub readonly tips: List<Tip>,
   pub readonly stakes: List<Stake>,
-  next_tip_id: Int,
+  pub readonly next_tip_id: Int,
+  pub readonly fresh_cut: FreshCut? = none,
 }
   claim every method {
     @vine.room == old @vine.room and @seed == old @seed and @planted == old @planted
   }
   claim every method { leaves_on(@vine.nodes) >= min(leaves_on(old @vine.nodes), 2) }
-  // Nothing but a whole tick brings in energy, and nothing else grows without paying.
-  claim every method except [live_one_tick] {
+  // Nothing but a whole tick brings in energy, and nothing else grows without paying. `take_back`
+  // just gives back what a cut took.
+  claim every method except [live_one_tick, take_back] {
     cost_of_growth(old @vine.nodes, @vine.nodes) <= old @vine.stored - @vine.stored
   }
 
@@ -67,6 +83,7 @@ fn Plant.age(edit self) {
   claim @tick == old @tick + 1 and has_only_aged(old @vine, @vine)
 
   @tick += 1
+  if @fresh_cut is some(cut) and @tick - cut.tick >= healing_time { @fresh_cut = none }
   if @tick % hour != 0 { return }
   aging.shed_old_leaves(edit @vine, @tick)
   aging.die_back(edit @vine, edit @tips)
@@ -187,16 +204,49 @@ pub fn Plant.cut(edit self, piece: Size) {
   claim if (old @vine).can_cut(piece) { is_cut(old @vine, piece, @vine) } else { self == old self }
 
   if not @vine.can_cut(piece) { return }
-  stump = @vine.nodes[piece].parent
-  is_at_fork = @vine.is_fork(stump)
-  places = @vine.cut(piece)
-  @tips = @tips.filter_map(tip => Tip { ..tip, node: try places[tip.node] })
-  if is_at_fork { return }
+  is_at_fork = @vine.is_fork(@vine.nodes[piece].parent)
+  (tips, first_bud) = (@tips, @next_tip_id)
+  offcut = @vine.cut(piece)
+  @tips = tips.filter_map(tip => Tip { ..tip, node: try offcut.places[tip.node] })
+  if not is_at_fork {
+    var node = offcut.places[offcut.stump] else panic("the stump stays")
+    @sprout(node)
+    for _ in 0..3 { node = @vine.nodes[node].parent }
+    @sprout(node)
+  }
 
-  var node = places[stump] else panic("the stump stays")
-  @sprout(node)
-  for _ in 0..3 { node = @vine.nodes[node].parent }
-  @sprout(node)
+  @fresh_cut = FreshCut {
+    tick: @tick,
+    offcut,
+    tips,
+    stakes: @stakes,
+    first_bud,
+    next_tip_id: @next_tip_id,
+  }
+}
+
+pub fn Plant.can_take_back(self) -> Bool {
+  @fresh_cut is some(cut) and @vine.can_rejoin(cut.offcut)
+}
+
+// Puts back what the last cut took, and removes the buds that it woke. Nothing happens if it can't
+// be taken back.
+pub fn Plant.take_back(edit self) {
+  if not @can_take_back() { return }
+  cut = @fresh_cut.take() else panic("there's a cut to take back")
+  places = @vine.rejoin(cut.offcut)
+
+  // The buds can't have grown, since `growing_time` is longer than `healing_time`.
+  @tips.retain(tip => not (cut.first_bud <= tip.id < cut.next_tip_id))
+  for edit tip in @tips { tip.node = places.present[tip.node] }
+
+  // A tip's id decides how it circles, and the tips' order settles ties, so both are put back too.
+  if @next_tip_id == cut.next_tip_id { @next_tip_id = cut.first_bud }
+  for rank, tip in cut.tips {
+    if cut.offcut.places[tip.node] is not none { continue }
+    node = places.former[tip.node] else panic("all that fell is back")
+    @tips.insert(min(rank, @tips.size), Tip { ..tip, node })
+  }
 }
 
 // Lets go of a stake with its foot in this cell. Nothing happens if it doesn't fit there. Stems

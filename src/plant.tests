@@ -1,4 +1,4 @@
-import ./helpers { buds, forked, grown, live, tally }
+import ./helpers { buds, forked, grown, live, shelved, tally }
 import ./ticks { week }
 import ./geometry { Point }
 import ./vine { Node }
@@ -179,6 +179,40 @@ test "a stem that has lost its hold to a cut sags afterward" {
   live(edit cut, 10)
   expect held.vine.nodes[19].at == sketch.vine.nodes[19].at
   expect cut.vine.nodes[19].at.y > held.vine.nodes[19].at.y
+}
+
+test "a cut that's taken back at once leaves no trace, then or two weeks later" {
+  var plant = shelved().plant(), uncut = shelved().plant()
+  plant.cut(15)
+  plant.take_back()
+  expect tally(plant) == (28, 8, 10_001) and plant == uncut
+  live(edit plant, 2 * week)
+  live(edit uncut, 2 * week)
+  expect plant == uncut
+}
+
+test "wherever a grown vine is cut, taking that back at once gives the same plant" {
+  set_time_limit(120s)
+  before = grown(room.study, each(1, 2), 3 * week)
+  for piece in 0..before.vine.nodes.size {
+    var plant = copy before
+    plant.cut(piece)
+    plant.take_back()
+    expect plant == before
+  }
+}
+
+test "a cut can be taken back until the vine is an hour older, and its buds don't grow by then" {
+  var sketch = shelved()
+  (sketch.tick, sketch.vine.stored) = (12 * hour + each(0..12), 80_000)
+  var plant = sketch.plant()
+  plant.cut(15)
+  live(edit plant, 11)
+  expect plant.can_take_back() and buds(plant).has(14) and buds(plant).has(11)
+  live(edit plant, 1)
+  healed = plant
+  plant.take_back()
+  expect plant == healed
 }
 
 test "a stake drops onto what's under it, and can't be put through a shelf" {

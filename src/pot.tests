@@ -41,7 +41,7 @@ test "a vine from before the shears opens as it was, and one that's never cut gr
   set_time_limit(120s)
   plant = ninety_days_old().now
   expect (plant.vine.nodes.size, plant.vine.leaf_count(), plant.vine.stored) == (541, 126, 9266)
-  expect crc.crc32(0, bytes.encode(plant)) == 3_898_731_683
+  expect helpers.checksum(plant) == 3_898_731_683
   expect grown(room.study, 1, 90 * day + day / 2) == plant
 }
 
@@ -53,7 +53,7 @@ test "a vine whose cuts aren't taken back grows as it did" {
   var diary = decode(pruned)?.diary else panic("it was refused")
   expect tally(diary.now) == (143, 55, 9371)
   diary.catch_up(24 * day)
-  expect crc.crc32(0, bytes.encode(diary.now)) == 616_157_749
+  expect helpers.checksum(diary.now) == 616_157_749
 }
 
 // The cuts that are allowed and leave the fewest leaves.

@@ -1,5 +1,6 @@
 // The vine's body and its store of energy. Nothing outside this module can change either, so the
 // rules here hold whatever the tips, gravity and the owner try to do.
+import bytes { Bytes }
 import ./geometry { Cell, Point, cell_height, cell_width, dot, toward, up }
 import ./room { Room }
 
@@ -50,8 +51,11 @@ pub type Vine { pub readonly room: Room, pub readonly nodes: List<Node>, pub rea
   }
   // The stems are always checked against the room that the vine was planted in.
   claim every method { @room == old @room }
-  // Whatever is added is paid for from the store, which only `gather` fills.
-  claim every method except [gather] { cost_of_growth(old @nodes, @nodes) <= old @stored - @stored }
+  // Whatever is added is paid for from the store, which only `gather` fills. `rejoin` just gives
+  // back what a cut took.
+  claim every method except [gather, rejoin] {
+    cost_of_growth(old @nodes, @nodes) <= old @stored - @stored
+  }
   // The last two leaves never fall.
   claim every method { leaves_on(@nodes) >= min(leaves_on(old @nodes), 2) }
 
@@ -440,16 +444,76 @@ pub fn Vine.can_cut(self, piece: Size) -> Bool {
   0 < piece < @nodes.size and @without(piece).nodes.count(node => node.leaf is not none) >= 2
 }
 
+// What a cut took. `nodes` are all that the vine had before it, and `places` says where it left
+// each in the list, with none for those that fell.
+pub type Offcut {
+  pub readonly nodes: List<Node>,
+  pub readonly places: List<Size?>,
+  pub readonly stump: Size,
+  pub readonly energy: Size,
+}
+
+pub Offcut is Bytes
+
 // Takes away a piece and all that grows from it. The leaves that go take their share of the store.
-// Returns where each node now is in the list, with none for those that fell.
-pub fn Vine.cut(edit self, piece: Size) -> List<Size?> {
+pub fn Vine.cut(edit self, piece: Size) -> Offcut {
   require @can_cut(piece)
   claim is_cut(old self, piece, self)
 
-  leaves_before = @leaf_count()
+  (stump, leaves_before, stored_before) = (@nodes[piece].parent, @leaf_count(), @stored)
   Remains { nodes, places } = @without(piece)
-  @nodes = nodes
+  nodes_before = replace(edit @nodes, nodes)
   @stored = @stored * @leaf_count() / leaves_before
+  Offcut { nodes: nodes_before, places, stump, energy: stored_before - @stored }
+}
+
+// Where nodes are in the list once a branch is back. `present` has a place for each that was on the
+// vine, and `former` for each of the offcut's, unless it has died back.
+pub data Places { present: List<Size>, former: List<Size?> }
+
+// The nodes with a branch back among them, or none if it can't be joined on. Their order decides
+// where buds wake, so it's the one from before the cut, followed by what has grown since.
+fn Vine.with_branch(self, offcut: Offcut) -> (List<Node>, Places)? {
+  var nodes: List<Node> = [@nodes[0]], present: List<Size> = [0], former: List<Size?> = [0]
+  for index in 1..offcut.nodes.size {
+    was = offcut.nodes[index]
+    fell = offcut.places[index] is none
+
+    // A node is known by its parent and its birth, as in `find_again`.
+    if not fell
+        and @nodes.get(present.size) is some(node)
+        and node.born == was.born
+        and former[was.parent] == present[node.parent] {
+      former.push(nodes.size)
+      present.push(nodes.size)
+      nodes.push(Node { ..node, parent: present[node.parent] })
+    } else if fell {
+      parent = try former[was.parent]
+      if not can_join(@room, nodes[parent].at, was.at) { return none }
+      former.push(nodes.size)
+      nodes.push(Node { ..was, parent })
+    } else {
+      former.push(none)
+    }
+  }
+
+  while @nodes.get(present.size) is some(node) {
+    present.push(nodes.size)
+    nodes.push(Node { ..node, parent: present[node.parent] })
+  }
+
+  (nodes, Places { present, former })
+}
+
+pub fn Vine.can_rejoin(self, offcut: Offcut) -> Bool { @with_branch(offcut) is not none }
+
+// Puts back the branch and the energy that its last cut took.
+pub fn Vine.rejoin(edit self, offcut: Offcut) -> Places {
+  require @can_rejoin(offcut)
+
+  (nodes, places) = @with_branch(offcut) else panic("it can be joined on")
+  @nodes = nodes
+  @stored += offcut.energy
   places
 }
 
