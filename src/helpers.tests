@@ -81,14 +81,21 @@ pub fn forked() -> Sketch {
   sketch
 }
 
-// The same, with the main stem holding on to a shelf below it, at ten in the evening.
-pub fn shelved() -> Sketch {
-  var sketch = Sketch { ..forked(), tick: 22 * ticks.hour }
+// The same, with the main stem holding on to a shelf that starts below this node.
+pub fn spanning(first_held: Size) -> Sketch {
+  var sketch = forked()
+  shelf = " ".repeat(2 + first_held) + "=".repeat(30)
   sketch.vine.room =
-    room.parse("{" ".repeat(59)}:" + "\n".repeat(10) + "  @\n" + "=".repeat(40) + "\n".repeat(9))
-  for edit node in sketch.vine.nodes[1..=20] { node.hold = node.at.cell().moved(0, 1).center() }
+    room.parse("{" ".repeat(59)}:" + "\n".repeat(10) + "  @\n{shelf}" + "\n".repeat(9))
+  for edit node in sketch.vine.nodes[first_held..=20] {
+    node.hold = node.at.cell().moved(0, 1).center()
+  }
+
   sketch
 }
+
+// All of its main stem lies along the shelf, and it's ten in the evening.
+pub fn shelved() -> Sketch { Sketch { ..spanning(0), tick: 22 * ticks.hour } }
 
 // The pieces, the leaves and what's stored.
 pub fn tally(plant: Plant) -> (Int, Int, Int) {

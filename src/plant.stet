@@ -240,12 +240,22 @@ pub fn Plant.take_back(edit self) {
   @tips.retain(tip => not (cut.first_bud <= tip.id < cut.next_tip_id))
   for edit tip in @tips { tip.node = places.present[tip.node] }
 
+  // What fell has missed any move of a stake.
+  has_stake_moved = @stakes != cut.stakes
+  for node in 0..@vine.nodes.size {
+    if has_stake_moved and not places.present.has(node) { check_hold(edit @vine, @stakes, node) }
+  }
+
   // A tip's id decides how it circles, and the tips' order settles ties, so both are put back too.
   if @next_tip_id == cut.next_tip_id { @next_tip_id = cut.first_bud }
   for rank, tip in cut.tips {
     if cut.offcut.places[tip.node] is not none { continue }
-    node = places.former[tip.node] else panic("all that fell is back")
-    @tips.insert(min(rank, @tips.size), Tip { ..tip, node })
+    var back = Tip { ..tip, node: places.former[tip.node] else panic("all that fell is back") }
+    if has_stake_moved {
+      back.check_grip(Supports { room: @vine.room, stakes: @stakes })
+    }
+
+    @tips.insert(min(rank, @tips.size), back)
   }
 }
 
@@ -256,13 +266,15 @@ pub fn Plant.move_stake(edit self, index: Size, foot: Cell) {
 
   stake = @stakes.get(index) else return
   @stakes[index] = @vine.room.landing(Stake { ..stake, foot }) else return
-  for at in 0..@vine.nodes.size {
-    (supports, node) = (Supports { room: @vine.room, stakes: @stakes }, @vine.nodes[at])
-    if node.hold is some(point) and supports.at(point.cell()) is not none { continue }
-    @vine.set_hold(at, supports.nearest(node.at, 1))
-  }
-
+  for node in 0..@vine.nodes.size { check_hold(edit @vine, @stakes, node) }
   for edit tip in @tips {
     tip.check_grip(Supports { room: @vine.room, stakes: @stakes })
   }
+}
+
+// A node keeps its hold if that's still there, and otherwise takes hold of whatever it touches.
+fn check_hold(edit vine: Vine, stakes: [Stake], index: Size) {
+  (supports, node) = (Supports { room: vine.room, stakes }, vine.nodes[index])
+  if node.hold is some(point) and supports.at(point.cell()) is not none { return }
+  vine.set_hold(index, supports.nearest(node.at, 1))
 }

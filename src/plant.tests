@@ -1,4 +1,4 @@
-import ./helpers { buds, forked, grown, live, shelved, tally }
+import ./helpers { Sketch, buds, forked, grown, live, shelved, spanning, tally }
 import ./ticks { week }
 import ./geometry { Point }
 import ./vine { Node }
@@ -215,6 +215,58 @@ test "a cut can be taken back until the vine is an hour older, and its buds don'
   expect plant == healed
 }
 
+test "a stump that has died back comes back with its branch, but a leaf that fell from it doesn't" {
+  var sketch = Sketch { ..shelved(), tick: hour - 1 }
+  before = sketch.plant()
+  sketch.vine.nodes[14].leaf = each(none, Leaf { born: -4 * week, light: 0 })
+  var plant = sketch.plant()
+  plant.cut(15)
+  plant.pinch(2)
+  live(edit plant, 1)
+  expect tally(plant).0 == 21
+  plant.take_back()
+  expect plant.vine == before.vine and plant.tips.sorted_by(tip => tip.id) == before.tips
+}
+
+test "a branch bends to meet a stump that has sagged, and the rest of it is where it was" {
+  before = spanning(20).plant()
+  var plant = copy before
+  plant.cut(15)
+  live(edit plant, 11)
+  sagged = plant
+  plant.take_back()
+  expect plant.vine.nodes[..15] == sagged.vine.nodes[..15]
+  expect plant.vine.nodes[15].at.y == sagged.vine.nodes[14].at.y - 512
+  expect plant.vine.nodes[15].at.y > before.vine.nodes[15].at.y
+  expect plant.vine.nodes[17..=20].map(node => node.at.cell())
+    == before.vine.nodes[17..=20].map(node => node.at.cell())
+}
+
+test "a cut isn't taken back if the branch could only meet its stump through a shelf" {
+  var plant = spanning(15).plant()
+  plant.cut(15)
+  live(edit plant, 11)
+  sagged = plant
+  plant.take_back()
+  expect sagged.vine.nodes[14].at.cell().row == 11 and plant == sagged
+}
+
+test "a branch comes back as if it had been there when a stake was moved" {
+  drawing = "{" ".repeat(50)}:\n\n" + "      !\n".repeat(14) + "    @ !\n" + "=".repeat(51)
+  before = grown(drawing, 1, ticks.day)
+  climber = before.tips.first_where(tip => tip.id == 0) else panic("it stopped")
+  end = before.vine.nodes[climber.node]
+  expect climber.grip is :twining(_, _)
+  for column in 0..12 {
+    var plant = copy before, uncut = copy before
+    plant.cut(before.vine.nodes[before.vine.nodes[end.parent].parent].parent)
+    plant.move_stake(0, Cell { column, row: 15 })
+    uncut.move_stake(0, Cell { column, row: 15 })
+    plant.take_back()
+    expect plant == uncut
+  }
+}
+
 test "a stake drops onto what's under it, and can't be put through a shelf" {
   var plant = grown(room.study, 1, 0)
   plant.move_stake(1, Cell { column: 50, row: 8 })
@@ -330,5 +382,72 @@ test "in any room, the vine is whole, clear of shelves and paid for" (
     }
 
     if is_pruned and plant.tick % 700 == 0 { plant.cut(seed % plant.vine.nodes.size) }
+  }
+}
+
+// A node is known here by when each piece between it and the root was born.
+fn lineages(plant: Plant) -> List<List<Int>> {
+  var all: List<List<Int>> = [[]]
+  for node in plant.vine.nodes[1..] { all.push(all[node.parent] + [node.born]) }
+  all
+}
+
+// The nodes and tips, with nothing that depends on their places in the lists.
+data Parts { nodes: Map<List<Int>, Node>, tips: Map<Int, (List<Int>, Tip)> }
+
+fn parts(plant: Plant) -> Parts {
+  names = lineages(plant)
+  var nodes = Map<List<Int>, Node>()
+  for index, node in plant.vine.nodes { nodes[names[index]] = Node { ..node, parent: 0 } }
+  tips = Map.of(plant.tips, tip => (tip.id, (names[tip.node], Tip { ..tip, node: 0 })))
+  expect nodes.size == names.size and tips.size == plant.tips.size
+  Parts { nodes, tips }
+}
+
+// Checks that `back` is `later`, with what went between `before` and `cut`, and without what came.
+fn audit_taking_back(before: Plant, cut: Plant, later: Plant, back: Plant) {
+  expect back.vine.stored == later.vine.stored + before.vine.stored - cut.vine.stored
+  expect Vine.from_stand_in(back.vine.stand_in()) == back.vine and not back.can_take_back()
+  expect back.stakes == later.stakes and back.tips.all(tip => tip.id < back.next_tip_id)
+
+  (whole, left, now) = (parts(before), parts(cut), parts(back))
+  var expected = parts(later)
+  expected.tips.retain((id, _) => whole.tips.has(id) or not left.tips.has(id))
+  for id, tip in whole.tips {
+    if not left.tips.has(id) { expected.tips[id] = tip }
+  }
+
+  fallen = whole.nodes.keys().filter(name => not left.nodes.has(name))
+  stump = copy fallen[0][..fallen[0].size - 1]
+  was = whole.nodes.get(stump) else panic("it had a stump")
+  has_sagged = expected.nodes.get_or_insert(stump, Node { ..was, leaf: none }).at != was.at
+  for name in fallen {
+    node = whole.nodes.get(name) else panic("it was there")
+    at = now.nodes.get(name)?.at else panic("it hasn't come back")
+    expected.nodes[name] = if has_sagged { Node { ..node, at } } else { node }
+  }
+
+  expect now == expected
+}
+
+test "whenever a cut is taken back, just what fell returns, and just its buds go" {
+  set_time_limit(120s)
+  var before = grown(room.study, each(1, 2, 3), 2 * week)
+  var dice = random.new(before.seed)
+  for _ in 0..300 {
+    live(edit before, 7)
+    var plant = copy before
+    plant.cut(dice.below(plant.vine.nodes.size))
+    if plant == before { continue }
+
+    cut = plant
+    for _ in 0..dice.below(hour) {
+      if dice.below(4) == 0 and dice.choice(plant.tips) is some(tip) { plant.pinch(tip.id) }
+      plant.live_one_tick()
+    }
+
+    later = plant
+    plant.take_back()
+    audit_taking_back(before, cut, later, plant)
   }
 }

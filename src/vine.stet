@@ -487,11 +487,13 @@ fn Vine.with_branch(self, offcut: Offcut) -> (List<Node>, Places)? {
       former.push(nodes.size)
       present.push(nodes.size)
       nodes.push(Node { ..node, parent: present[node.parent] })
-    } else if fell {
-      parent = try former[was.parent]
-      if not can_join(@room, nodes[parent].at, was.at) { return none }
+    } else if fell or index == offcut.stump {
+      // The stump's end may have died back since, and the branch can't do without it.
+      parent = former[was.parent] else panic("a stem dies back by just a piece in an hour")
+      at = within_reach(nodes[parent].at, was.at)
+      if not can_join(@room, nodes[parent].at, at) { return none }
       former.push(nodes.size)
-      nodes.push(Node { ..was, parent })
+      nodes.push(Node { ..was, parent, at, leaf: if fell { was.leaf } else { none } })
     } else {
       former.push(none)
     }
@@ -503,6 +505,15 @@ fn Vine.with_branch(self, offcut: Offcut) -> (List<Node>, Places)? {
   }
 
   (nodes, Places { present, former })
+}
+
+// The nearest place to `to` where a piece of stem could end, if it starts at `from`. A branch
+// follows a stump that has sagged, but no farther than it has to.
+fn within_reach(from: Point, to: Point) -> Point {
+  Point {
+    x: to.x.clamp(from.x - stem_length, from.x + stem_length),
+    y: to.y.clamp(from.y - stem_length, from.y + stem_length),
+  }
 }
 
 pub fn Vine.can_rejoin(self, offcut: Offcut) -> Bool { @with_branch(offcut) is not none }
