@@ -6,17 +6,19 @@ import ./plant { Plant }
 import ./ticks { week }
 import ./vine { cost_of_growth, is_cut, leaves_on }
 
-pub type Care = pinch(tip: Int) | move_stake(stake: Size, foot: Cell) | cut(piece: Size)
+pub type Care = pinch(tip: Int) | move_stake(stake: Size, foot: Cell) | cut(piece: Size) | take_back
 pub type Event = tick | care(Care)
 
 pub fn after(take before: Plant, event: Event) -> Plant {
   claim result.tick == old before.tick + if event is :tick { 1 } else { 0 }
   claim is_same_plant(old before, result)
 
-  // Only a tick brings in energy, and no more than its leaves could make in full sun.
-  claim cost_of_growth(old before.vine.nodes, result.vine.nodes) + result.vine.stored
-    <= old before.vine.stored
-      + if event is :tick { 200 * leaves_on(old before.vine.nodes) } else { 0 }
+  // Only a tick brings in energy, and no more than its leaves could make in full sun. Taking a cut
+  // back just returns what that took.
+  claim event is :care(:take_back)
+    or cost_of_growth(old before.vine.nodes, result.vine.nodes) + result.vine.stored
+      <= old before.vine.stored
+        + if event is :tick { 200 * leaves_on(old before.vine.nodes) } else { 0 }
 
   claim if event is :care(:cut(piece)) and old before.vine.can_cut(piece) {
     is_cut(old before.vine, piece, result.vine)
@@ -28,6 +30,7 @@ pub fn after(take before: Plant, event: Event) -> Plant {
     :care(:pinch(tip)) => plant.pinch(tip)
     :care(:move_stake(stake, foot)) => plant.move_stake(stake, foot)
     :care(:cut(piece)) => plant.cut(piece)
+    :care(:take_back) => plant.take_back()
   }
 
   plant

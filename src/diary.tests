@@ -10,6 +10,7 @@ type Step =
   | pinch(tip: Few)
   | move(stake: Few, column: Column, row: Row)
   | cut(u16)
+  | cut_and_take_back(u16, quarters: Few)
 
 fn planted(seed: Int) -> Diary { Diary.new(Plant.new(room.parse(room.study), seed, 0)) }
 
@@ -27,6 +28,11 @@ fn Diary.take_step(edit self, step: Step, is_open: Bool) {
     :pinch(which) => if @now.tips.get(which) is some(tip) { @record(:care(:pinch(tip.id))) }
     :move(stake, column, row) => @record(:care(:move_stake(stake % 3, Cell { column, row })))
     :cut(piece) => @record(:care(:cut(piece % @now.vine.nodes.size)))
+    :cut_and_take_back(piece, quarters) => {
+      @take_step(:cut(piece), is_open)
+      @catch_up(@now.tick + 3 * quarters)
+      @record(:care(:take_back))
+    }
   }
 }
 

@@ -56,6 +56,22 @@ test "a vine whose cuts aren't taken back grows as it did" {
   expect helpers.checksum(diary.now) == 616_157_749
 }
 
+test "a cut that the last release made can be taken back" {
+  var diary = decode(pruned)?.diary else panic("it was refused")
+  diary.record(:care(:take_back))
+  expect tally(diary.now) == (143 + 52, 55 + 19, 9371 + 2678)
+}
+
+test "a branch stays on when the week in the file starts between its cut and its return" {
+  var diary = decode(pruned)?.diary else panic("it was refused")
+  diary.record(:care(:take_back))
+  diary.catch_up(diary.now.tick + ticks.week - 7)
+  for _ in 0..9 {
+    diary.record(:tick)
+    expect decode(encode(0, diary)) == Pot { utc_offset: 0, diary }
+  }
+}
+
 // The cuts that are allowed and leave the fewest leaves.
 fn hardest_cuts(plant: Plant) -> List<Size> {
   pieces =
