@@ -44,7 +44,7 @@ pub type App {
   pub readonly save_failed: Bool = false,
 }
   // Looking, choosing, carrying and replaying leave the vine alone.
-  claim every method except [keep_up, confirm, cut, tend] { @diary == old @diary }
+  claim every method except [keep_up, confirm, cut, take_back, tend] { @diary == old @diary }
   // There's always the last week to replay.
   claim every method {
     @diary.start.tick <= max(old @diary.start.tick, @diary.now.tick - week)
@@ -224,12 +224,15 @@ pub fn App.cut(edit self, tick: Int) {
   if was_behind or @lag > 0 { return }
   :pruning(held) = @mode else return
   piece = held.piece else return
+
+  // A notice would hide the question, or why nothing is cut.
+  @clear_notice()
   if held.stage is :unseen { return @set_stage(:held_back) }
 
   fall = shears.fall(@diary.now, piece)
   if not fall.is_allowed { return }
   if fall.is_large(@diary.now.vine) and held.stage is not :asking { return @set_stage(:asking) }
-  @tend(:cut(piece), "{fall.counts()} fell.")
+  @tend(:cut(piece), "{fall.counts()} fell. Press u to take that back.")
   @mode = :pruning(Shears { cell: held.cell, piece: none })
 }
 
@@ -244,6 +247,43 @@ spec fn cut_asked(mode: Mode, shown: Plant, now: Plant) -> Size? {
     held.stage is :asking and shears.marks(shown.vine, chosen) == shears.marks(now.vine, piece)
   is_meant = is_confirmed or (held.stage is :ready | :held_back and not fall.is_large(now.vine))
   if fall == shears.fall(shown, chosen) and fall.is_allowed and is_meant { piece } else { none }
+}
+
+// Takes back the last cut, or says why it can't. It's done at this tick, which may be too late.
+pub fn App.take_back(edit self, tick: Int) {
+  was_behind = @lag > 0
+  @keep_up(tick)
+  if was_behind or @lag > 0 { return }
+  if not @diary.now.can_take_back() {
+    @notice = why_not_taken_back(@diary)
+    return
+  }
+
+  before = @diary.now
+  @diary.record(:care(:take_back))
+  (@saved_tick, @notice) = (none, "{gains(before, @diary.now)} came back.")
+  if @mode is :pruning(held) { @mode = :pruning(Shears { cell: held.cell, piece: none }) }
+}
+
+fn why_not_taken_back(past: Diary) -> Text {
+  if past.now.fresh_cut is not none {
+    return "The branch can't go back: the stump has sagged, and something is in the way."
+  }
+
+  last = past.events.last_where(event => event is :care(:cut(_) | :take_back))
+  if last is some(:care(:cut(_))) {
+    "It's too late to take the last cut back."
+  } else {
+    "There's no cut to take back."
+  }
+}
+
+fn gains(before: Plant, now: Plant) -> Text {
+  shears.counts(
+    now.vine.nodes.size - before.vine.nodes.size,
+    now.vine.leaf_count() - before.vine.leaf_count(),
+    now.tips.count(tip => not before.tips.any(had => had.id == tip.id)),
+  )
 }
 
 // Withdraws a large cut's question, or notes that new marks have been on the screen for long

@@ -103,7 +103,9 @@ pub fn fall(plant: Plant, piece: Size) -> Fall {
 // Whether it's more than half of the vine's pieces.
 pub fn Fall.is_large(self, vine: Vine) -> Bool { 2 * @pieces.size > vine.nodes.size - 1 }
 
-pub fn Fall.counts(self) -> Text {
-  pieces = @pieces.size.with_noun("piece", "pieces")
-  "{pieces}, {@leaves.size.with_noun("leaf", "leaves")} and {@tips.size.with_noun("tip", "tips")}"
+pub fn Fall.counts(self) -> Text { counts(@pieces.size, @leaves.size, @tips.size) }
+
+pub fn counts(pieces: Int, leaves: Int, tips: Int) -> Text {
+  stem = pieces.with_noun("piece", "pieces")
+  "{stem}, {leaves.with_noun("leaf", "leaves")} and {tips.with_noun("tip", "tips")}"
 }

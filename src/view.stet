@@ -86,10 +86,23 @@ fn watching_keys(edit app: App, tick: Int) {
   if ui.is_pressed(:char('p'), help: "pinch a tip") { app.choose_tip(0) }
   if ui.is_pressed(:char('s'), help: "move a stake") { app.choose_stake() }
   if ui.is_pressed(:char('c'), help: "cut it back") { app.take_up_shears() }
-  if ui.is_pressed(:char('r'), help: "replay the week") {
+  take_back_key(edit app, tick)
+  if ui.is_pressed(
+    :char('r'),
+    help: if has_fresh_cut(app) { "replay" } else { "replay the week" },
+  ) {
     // The machine may have slept since the last beat.
     app.keep_up(tick)
     app.start_replay(ui.elapsed())
+  }
+}
+
+// The help line lists u only then, and shortens other keys' labels to make room.
+fn has_fresh_cut(app: App) -> Bool { app.diary.now.fresh_cut is not none }
+
+fn take_back_key(edit app: App, tick: Int) {
+  if ui.is_pressed(:char('u'), help: if has_fresh_cut(app) { "undo cut" } else { "" }) {
+    app.take_back(tick)
   }
 }
 
@@ -118,9 +131,16 @@ fn carrying_keys(edit app: App, tick: Int) {
 
 fn pruning_keys(edit app: App, tick: Int, stage: Stage) {
   if stage is :unseen and ui.after("marks {app.diary.now.tick}", time_to_see) { app.ready_shears() }
-  if ui.is_pressed(:char('c'), help: "next stem") { app.move_shears(:next_piece) }
-  if ui.is_pressed(:char('b'), help: "back to fork") { app.move_shears(:toward_root) }
+  (next, back) = if has_fresh_cut(app) {
+    ("next", "to fork")
+  } else {
+    ("next stem", "back to fork")
+  }
+
+  if ui.is_pressed(:char('c'), help: next) { app.move_shears(:next_piece) }
+  if ui.is_pressed(:char('b'), help: back) { app.move_shears(:toward_root) }
   if ui.is_pressed(:enter, help: "cut") { app.cut(tick) }
+  take_back_key(edit app, tick)
   if (arrow() else stride()) is some((columns, rows)) { app.move_shears(:shift(columns, rows)) }
   if ui.is_pressed(:escape, help: "put away") { app.finish() }
 }

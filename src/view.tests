@@ -1,7 +1,7 @@
 // A Session runs the view with no terminal.
 import ./diary { Diary }
 import ./geometry
-import ./helpers { Sketch, buds, forked, grown, live, tally }
+import ./helpers { Sketch, buds, forked, grown, live, shelved, spanning, tally }
 import ./room
 import ./ticks { week }
 
@@ -477,7 +477,8 @@ test "Enter cuts what's marked, says what fell, and then has nothing to cut" {
   desk.app.mark_saved()
   cell = desk.shears().cell
   cut = desk.press("\r")
-  expect desk.status() == "6 pieces, 2 leaves and 1 tip fell." and desk.app.needs_saving()
+  expect desk.status() == "6 pieces, 2 leaves and 1 tip fell. Press u to take that back."
+  expect desk.app.needs_saving()
   expect tally(desk.app.diary.now) == (22, 6, 7500) and buds(desk.app.diary.now) == [14, 11]
   expect desk.shears() == Shears { cell, piece: none } and not cut.contains("×")
   expect desk.press("\r\r") == cut and desk.cuts() == 1
@@ -540,6 +541,7 @@ test "any other key withdraws the question, and does nothing else" {
     "l",
     "L",
     "r",
+    "u",
     " ",
     "\t",
     "\x1b[C",
@@ -717,5 +719,154 @@ test "on the screen, a cut changes only what was marked, and takes as much as wa
     }
 
     desk.pass(place % day)
+  }
+}
+
+fn Desk.cut_at(edit self, piece: Size) {
+  @choose(piece)
+  expect @press("\r").contains(" fell.")
+}
+
+fn Desk.tips(self) -> List<Size> { @app.diary.now.tips.map(tip => tip.node) }
+
+test "u brings the branch back, once, and leaves the shears with nothing chosen" {
+  var desk = desk_with(shelved().plant()), uncut = shelved().plant()
+  desk.cut_at(15)
+  cell = desk.shears().cell
+  desk.app.mark_saved()
+  expect desk.press("u").contains("6 pieces, 2 leaves and 1 tip came back.")
+    and desk.app.needs_saving()
+  expect tally(desk.app.diary.now) == (28, 8, 10_001) and desk.tips() == [20, 28]
+  expect desk.shears() == Shears { cell, piece: none }
+  expect desk.press("\ru").contains("There's no cut to take back.")
+  expect desk.app.diary.events == [:care(:cut(15)), :care(:take_back)]
+
+  for _ in 0..2 { desk.pass(week) }
+  live(edit uncut, 2 * week)
+  expect desk.app.diary.now == uncut
+}
+
+test "u lets go of a piece that was chosen after the cut" {
+  var desk = desk_with(shelved().plant())
+  desk.cut_at(15)
+  desk.choose(18)
+  cell = desk.shears().cell
+  _ = desk.press("u\r")
+  expect desk.shears() == Shears { cell, piece: none } and desk.app.diary.now == shelved().plant()
+}
+
+test "only the last cut can be taken back" {
+  var desk = desk_with(shelved().plant())
+  for piece in [21, 11] { desk.cut_at(piece) }
+  expect desk.app.diary.now.vine.stored == 3750
+  _ = desk.press("u")
+  expect tally(desk.app.diary.now) == (20, 6, 7500) and desk.tips() == [20]
+  before = desk.app.diary
+  expect desk.press("u").contains("no cut to take back") and desk.app.diary == before
+}
+
+test "u only withdraws a large cut's question, and doesn't ask before it takes one back" {
+  var desk = desk_with(shelved().plant())
+  desk.cut_at(21)
+  desk.choose(7)
+  before = desk.screen()
+  expect desk.press("\r").lines()[23] == "y cut it  escape keep it  q quit"
+  expect desk.press("u") == before and tally(desk.app.diary.now) == (20, 6, 7500)
+  _ = desk.press("\ry")
+  expect tally(desk.app.diary.now) == (6, 2, 2500)
+  _ = desk.press("\x1bu")
+  expect tally(desk.app.diary.now) == (20, 6, 7500) and desk.app.mode is :watching
+}
+
+test "a pinch stands when the cut before it is taken back" {
+  var desk = desk_with(shelved().plant())
+  desk.cut_at(15)
+  expect desk.press("\x1bp\r").contains("Pinched") and desk.press("u").contains("1 tip came back")
+  expect tally(desk.app.diary.now) == (28, 8, 10_001)
+  expect desk.tips() == [20, 27, 24] and buds(desk.app.diary.now) == [27, 24]
+}
+
+test "u works for an hour, and the help line has it for that long, within 80 columns" {
+  var desk = desk_with(shelved().plant())
+  (keys, help) = each(
+    ("", "arrows move  c next  b to fork  enter cut  u undo cut  escape put away  q quit"),
+    ("\x1b", "p pinch a tip  s move a stake  c cut it back  u undo cut  r replay  q quit"),
+  )
+  desk.cut_at(21)
+  expect desk.press(keys).lines()[23] == help
+  desk.pass(hour - 1)
+  expect desk.screen().lines()[23] == help
+  if each(true, false) {
+    stored = desk.app.diary.now.vine.stored
+    expect desk.press("u").contains("8 pieces, 2 leaves and 1 tip came back.")
+    expect desk.app.diary.now.vine.stored == stored + 2501
+  } else {
+    desk.pass(1)
+    before = desk.app.diary
+    expect desk.press("u").contains("too late") and desk.app.diary == before
+  }
+
+  expect not desk.screen().contains("undo")
+}
+
+test "a u that wakes the machine goes by the time that it is now" {
+  var desk = desk_with(shelved().plant())
+  desk.cut_at(21)
+  (slept, notice) = each((hour - 1, "came back"), (hour, "too late"), (-day, "came back"))
+  desk.tick += slept
+  expect desk.press("u").contains(notice)
+}
+
+test "on a vine that has never been cut, u says so, and that doesn't hide the next question" {
+  var desk = desk_with(shelved().plant())
+  expect desk.press("u").contains("There's no cut to take back.")
+  desk.choose(7)
+  held = desk.shears()
+  expect desk.press("u").contains("There's no cut to take back.") and desk.shears() == held
+  expect desk.press("\r").contains("(y/n)") and desk.app.diary.events.is_empty()
+}
+
+test "u does nothing during a replay, or with a tip chosen or a stake in hand" {
+  stake = room.Stake { foot: Cell { column: 30, row: 10 }, height: 3 }
+  var desk = desk_with(Sketch { ..shelved(), stakes: [stake] }.plant())
+  desk.pass(hour)
+  desk.cut_at(15)
+  busy = desk.press("\x1b" + each("r", "p", "s"))
+  before = desk.app.diary
+  expect not busy.contains("undo") and desk.press("u") == busy and desk.app.diary == before
+  expect desk.press("\x1bu").contains("came back")
+}
+
+test "u does nothing during a long catching up, and by then the cut is forgotten" {
+  var desk = desk_with(shelved().plant())
+  desk.cut_at(15)
+  desk.tick += week + 1
+  expect desk.press("u").contains("Catching up") and not desk.screen().contains("undo")
+  expect not desk.press("u").contains("no cut")
+  expect desk.press("u").contains("There's no cut to take back.")
+}
+
+test "u says so if a shelf has come between the stump and the branch" {
+  var desk = desk_with(spanning(15).plant())
+  desk.cut_at(15)
+  desk.pass(hour - 1)
+  before = desk.app.diary
+  expect desk.press("u").contains("the stump has sagged, and something is in the way.")
+  expect desk.app.diary == before
+}
+
+test "a replay shows the gap for as long as it was there" {
+  var desk = desk_with(shelved().plant()), seen = List<Plant>()
+  desk.cut_at(21)
+  for step in 0..8 {
+    if step == 5 { expect desk.press("u").contains("came back") }
+    seen.push(desk.app.diary.now)
+    desk.pass(1)
+  }
+
+  var replay = desk.app.diary.replay()
+  for plant in seen {
+    replay.play_until(plant.tick)
+    expect replay.plant == plant
   }
 }
