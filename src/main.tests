@@ -355,6 +355,39 @@ test "a cut outlasts a kill, and the vine catches up to one that was left open" 
   })
 }
 
+test "after quitting, a cut can be taken back at 59 minutes, but not at 60" with scenarios {
+  scenarios.run(main, autostart: false, () => {
+    // The machine starts on the hour.
+    first = open()
+    make_a_cut(first)
+    quit(first)
+    (away, notice) = each((59m, "came back"), (60m, "too late"))
+    move_clock(away)
+    vine = open()
+    expect screen(vine).contains("u undo cut") == (away < 1h)
+    vine.type_text("u")
+    expect shows(vine, notice)
+  })
+}
+
+test "taking a cut back outlasts a kill, and the vine grows as if it were never cut"
+    with scenarios {
+  scenarios.run(main, autostart: false, () => {
+    quit(open())
+    write_file("uncut/vine.pot", read_file_bytes("pot/vine.pot") else panic("it wasn't saved"))
+    vine = open()
+    make_a_cut(vine)
+    scenarios.wait(1s)
+    vine.type_text("u")
+    expect shows(vine, "came back")
+    scenarios.wait(1s)
+    vine.signal(:kill)
+    move_clock(24h * 14)
+    for home in ["pot", "uncut"] { quit(open("--home {home}")) }
+    expect read_file_bytes("uncut/vine.pot") == read_file_bytes("pot/vine.pot")
+  })
+}
+
 test "Ctrl-C at a large cut's question quits, and cuts nothing" with scenarios {
   scenarios.run(main, autostart: false, () => {
     quit(open())

@@ -32,6 +32,8 @@ fn main() {
   wait_for(terminal, edit screen, "Day 4")
   terminal.add("c".bytes)
   wait_for(terminal, edit screen, "enter cut")
+  terminal.add("u".bytes)
+  wait_for(terminal, edit screen, "no cut to take back")
   terminal.add("q".bytes)
 
   // Read to the end, since it can't end while the terminal's buffer is full.
