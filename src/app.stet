@@ -251,6 +251,15 @@ spec fn cut_asked(mode: Mode, shown: Plant, now: Plant) -> Size? {
 
 // Takes back the last cut, or says why it can't. It's done at this tick, which may be too late.
 pub fn App.take_back(edit self, tick: Int) {
+  claim kept_up(old @diary.now, tick) is some(present)
+    and if old @lag <= 0 and present.tick >= tick and present.can_take_back() {
+      next(present, :care(:take_back)) == @diary.now
+        and @needs_saving()
+        and if @mode is :pruning(held) { held.piece is none }
+    } else {
+      @diary.now == present
+    }
+
   was_behind = @lag > 0
   @keep_up(tick)
   if was_behind or @lag > 0 { return }

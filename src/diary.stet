@@ -4,7 +4,7 @@
 import ./geometry { Cell }
 import ./plant { Plant }
 import ./ticks { week }
-import ./vine { cost_of_growth, is_cut, leaves_on }
+import ./vine { cost_of_growth, has_regained, is_cut, leaves_on }
 
 pub type Care = pinch(tip: Int) | move_stake(stake: Size, foot: Cell) | cut(piece: Size) | take_back
 pub type Event = tick | care(Care)
@@ -22,6 +22,13 @@ pub fn after(take before: Plant, event: Event) -> Plant {
 
   claim if event is :care(:cut(piece)) and old before.vine.can_cut(piece) {
     is_cut(old before.vine, piece, result.vine)
+  }
+
+  claim if event is :care(:take_back) {
+    result == old before
+      or (old before.fresh_cut is some(cut)
+        and has_regained(old before.vine, cut.offcut, result.vine)
+        and result.fresh_cut is none)
   }
 
   var plant = before

@@ -10,8 +10,8 @@ import ./support { Supports }
 import ./ticks { hour }
 import ./tip { Tip, promise }
 import ./vine {
-  Leaf, Offcut, Vine, cost_of_growth, has_only_aged, has_only_grown, is_cut, leaf_cost, leaves_on,
-  stem_cost,
+  Leaf, Offcut, Places, Vine, are_in_old_places, cost_of_growth, has_only_aged, has_only_grown,
+  has_regained, is_cut, is_offcut, is_untouched, leaf_cost, leaves_on, stem_cost,
 }
 import ./geometry { Cell }
 
@@ -53,6 +53,8 @@ pub type Plant {
   claim every method except [live_one_tick, take_back] {
     cost_of_growth(old @vine.nodes, @vine.nodes) <= old @vine.stored - @vine.stored
   }
+  // Only a cut leaves something to take back.
+  claim every method except [cut] { @fresh_cut is none or @fresh_cut == old @fresh_cut }
 
 pub Plant is Bytes
 
@@ -72,10 +74,16 @@ pub fn Plant.live_one_tick(edit self) {
   claim @vine.nodes.size >= aged.nodes.size and leaves_on(@vine.nodes) >= leaves_on(aged.nodes)
   claim cost_of_growth(aged.nodes, @vine.nodes) + @vine.stored
     <= old @vine.stored + aged.harvest(@daylight())
+  claim @fresh_cut == still_fresh(old @fresh_cut, @tick)
 
   @age()
   @vine.gather(@daylight())
   @grow()
+}
+
+// A cut is remembered until the vine is an hour older, and no longer.
+spec fn still_fresh(last: FreshCut?, tick: Int) -> FreshCut? {
+  if last is some(cut) and (tick - cut.tick) * ticks.tick_seconds < 3600 { last } else { none }
 }
 
 // Moves on to the next tick. On the hour, what's old falls, and the leaves take in the light.
@@ -202,12 +210,26 @@ pub fn Plant.pinch(edit self, id: Int) {
 // two buds wake on it. Nothing happens if the vine can't be cut there.
 pub fn Plant.cut(edit self, piece: Size) {
   claim if (old @vine).can_cut(piece) { is_cut(old @vine, piece, @vine) } else { self == old self }
+  claim if (old @vine).can_cut(piece) {
+    @fresh_cut is some(cut)
+      and cut.tick == @tick
+      and is_offcut(old @vine, piece, @vine, cut.offcut)
+      and cut.tips == old @tips
+      and cut.first_bud == old @next_tip_id
+      and @stakes == old @stakes
+      and if has_spare_ids(old self) { is_as_left(self, cut) }
+  }
 
   if not @vine.can_cut(piece) { return }
   is_at_fork = @vine.is_fork(@vine.nodes[piece].parent)
   (tips, first_bud) = (@tips, @next_tip_id)
   offcut = @vine.cut(piece)
   @tips = tips.filter_map(tip => Tip { ..tip, node: try offcut.places[tip.node] })
+  prove @tips == spared(tips, offcut.places)
+  prove if has_spare_ids(old self) {
+    every tip in @tips { tip.id < first_bud }
+  }
+
   if not is_at_fork {
     var node = offcut.places[offcut.stump] else panic("the stump stays")
     @sprout(node)
@@ -225,6 +247,34 @@ pub fn Plant.cut(edit self, piece: Size) {
   }
 }
 
+// No tip has an id that's still to be given out.
+spec fn has_spare_ids(plant: Plant) -> Bool {
+  every tip in plant.tips { tip.id < plant.next_tip_id }
+}
+
+// The tips that a cut leaves, as they were before it.
+spec fn on_the_vine(tips: [Tip], places: [Size?]) -> [Tip] {
+  tips.filter(tip => places.get(tip.node) is some(some(_)))
+}
+
+// The same tips, at their nodes' new places.
+spec fn spared(tips: [Tip], places: [Size?]) -> [Tip] {
+  tips.filter_map(tip => if places.get(tip.node) is some(some(node)) {
+    Tip { ..tip, node }
+  } else {
+    none
+  })
+}
+
+// Nothing has happened to the plant since this cut.
+spec fn is_as_left(plant: Plant, cut: FreshCut) -> Bool {
+  is_untouched(plant.vine, cut.offcut)
+    and plant.stakes == cut.stakes
+    and plant.next_tip_id == cut.next_tip_id
+    and plant.tips.filter(tip => not (cut.first_bud <= tip.id < cut.next_tip_id))
+      == spared(cut.tips, cut.offcut.places)
+}
+
 pub fn Plant.can_take_back(self) -> Bool {
   @fresh_cut is some(cut) and @vine.can_rejoin(cut.offcut)
 }
@@ -232,31 +282,94 @@ pub fn Plant.can_take_back(self) -> Bool {
 // Puts back what the last cut took, and removes the buds that it woke. Nothing happens if it can't
 // be taken back.
 pub fn Plant.take_back(edit self) {
+  claim if (old self).can_take_back() {
+    old @fresh_cut is some(cut)
+      and has_regained(old @vine, cut.offcut, @vine)
+      and @fresh_cut is none
+      and @stakes == old @stakes
+  } else {
+    self == old self
+  }
+
+  claim if old @fresh_cut is some(cut) and is_as_left(old self, cut) {
+    @vine.nodes == cut.offcut.nodes
+      and @vine.stored == old @vine.stored + cut.offcut.energy
+      and @tips == cut.tips
+      and @next_tip_id == cut.first_bud
+      and @fresh_cut is none
+  }
+
   if not @can_take_back() { return }
   cut = @fresh_cut.take() else panic("there's a cut to take back")
   places = @vine.rejoin(cut.offcut)
 
-  // The buds can't have grown, since `growing_time` is longer than `healing_time`.
+  // The buds can't have grown, since `growing_time` is longer than `healing_time`. An id decides
+  // how a tip circles, so theirs are given out again if they were the last.
   @tips.retain(tip => not (cut.first_bud <= tip.id < cut.next_tip_id))
-  for edit tip in @tips { tip.node = places.present[tip.node] }
+  if @next_tip_id == cut.next_tip_id { @next_tip_id = cut.first_bud }
+  put_tips_back(edit @tips, cut, places)
 
   // What fell has missed any move of a stake.
-  has_stake_moved = @stakes != cut.stakes
+  if @stakes == cut.stakes { return }
   for node in 0..@vine.nodes.size {
-    if has_stake_moved and not places.present.has(node) { check_hold(edit @vine, @stakes, node) }
+    if not places.present.has(node) { check_hold(edit @vine, @stakes, node) }
   }
 
-  // A tip's id decides how it circles, and the tips' order settles ties, so both are put back too.
-  if @next_tip_id == cut.next_tip_id { @next_tip_id = cut.first_bud }
+  for edit tip in @tips {
+    tip.check_grip(Supports { room: @vine.room, stakes: @stakes })
+  }
+}
+
+// The tips' order settles ties, so each that fell goes back to the rank that it had.
+fn put_tips_back(edit tips: List<Tip>, cut: FreshCut, places: Places) {
+  spec is_at_once = old tips == spared(cut.tips, cut.offcut.places)
+    and places.former.size >= cut.offcut.places.size
+    and are_in_old_places(places.present, places.former, cut.offcut)
+  claim if is_at_once { tips == cut.tips }
+
+  for edit tip in tips { tip.node = places.present[tip.node] }
+  prove if is_at_once { tips == on_the_vine(cut.tips, cut.offcut.places) } by {
+    spared_tips_go_back(cut.tips, cut.offcut, places)
+  }
+
   for rank, tip in cut.tips {
-    if cut.offcut.places[tip.node] is not none { continue }
-    var back = Tip { ..tip, node: places.former[tip.node] else panic("all that fell is back") }
-    if has_stake_moved {
-      back.check_grip(Supports { room: @vine.room, stakes: @stakes })
+    invariant if is_at_once {
+      tips == cut.tips[..rank] + on_the_vine(cut.tips[rank..], cut.offcut.places)
     }
 
-    @tips.insert(min(rank, @tips.size), back)
+    if cut.offcut.places[tip.node] is not none { continue }
+    node = places.former[tip.node] else panic("all that fell is back")
+    tips.insert(min(rank, tips.size), Tip { ..tip, node })
   }
+}
+
+proof fn spared_tips_go_back(tips: [Tip], offcut: Offcut, places: Places) {
+  require places.former.size >= offcut.places.size
+  require are_in_old_places(places.present, places.former, offcut)
+
+  spec before = on_the_vine(tips, offcut.places)
+  claim spared(tips, offcut.places).size == before.size
+  claim every rank, tip in spared(tips, offcut.places) {
+    places.present.get(tip.node) is some(node) and Tip { ..tip, node } == before[rank]
+  }
+
+  if tips.size > 0 { spared_tips_go_back(tips[..tips.size - 1], offcut, places) }
+}
+
+// A cut that's taken back at once leaves the very same plant, with no cut to take back.
+pub proof fn taking_back_at_once_leaves_no_trace(plant: Plant, piece: Size) {
+  require plant.vine.can_cut(piece) and has_spare_ids(plant)
+  claim if plant.cut_and_taken_back(piece) is some(now) {
+    now == Plant { ..plant, fresh_cut: none }
+  }
+}
+
+// To a proof, this is none if either call panics.
+fn Plant.cut_and_taken_back(self, piece: Size) -> Plant? {
+  var plant = self
+  plant.cut(piece)
+  plant.take_back()
+  plant
 }
 
 // Lets go of a stake with its foot in this cell. Nothing happens if it doesn't fit there. Stems

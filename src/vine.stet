@@ -405,8 +405,30 @@ spec fn are_joined(room: Room, nodes: [Node]) -> Bool {
   }
 }
 
+// How many of the first `end` nodes have a place after a cut.
+spec fn placed(places: [Size?], end: Int) -> Int {
+  places.first_items(max(end, 0)).count(place => place is not none)
+}
+
+// `now` is just those of the first nodes of `before` that have a place, in their order.
+spec fn are_placed(before: [Node], places: [Size?], now: [Node]) -> Bool {
+  places.size <= before.size
+    and now.size == placed(places, places.size)
+    and every index in 0..places.size {
+      if places[index] is some(place) {
+        place == placed(places, index)
+          and now.get(place) is some(node)
+          and before[index].parent < places.size
+          and places[before[index].parent] == node.parent
+          and before[index] == Node { ..node, parent: before[index].parent }
+      }
+    }
+}
+
 fn Vine.without(self, first: Size) -> Remains {
   require 0 < first < @nodes.size
+  claim result.places.size == @nodes.size and are_placed(@nodes, result.places, result.nodes)
+  claim every index, place in result.places { (place is none) == grows_from(@nodes, index, first) }
   claim keeps_the_rest(@nodes, first, @nodes.size, result.nodes)
   claim leaves_on(result.nodes) <= leaves_on(@nodes)
   claim result.nodes.size > 0 and result.nodes[0] == @nodes[0] and are_joined(@room, result.nodes)
@@ -426,6 +448,7 @@ fn Vine.without(self, first: Size) -> Remains {
     invariant leaves_on(nodes) <= leaves_on(@nodes[..index])
     invariant if index > 0 { nodes.size > 0 and nodes[0] == @nodes[0] }
     invariant are_joined(@room, nodes)
+    invariant are_placed(@nodes, places, nodes)
 
     if falling.has(index) {
       places.push(none)
@@ -455,10 +478,50 @@ pub type Offcut {
 
 pub Offcut is Bytes
 
+// The offcut records just what went between these two vines.
+pub spec fn is_offcut(before: Vine, piece: Int, now: Vine, offcut: Offcut) -> Bool {
+  offcut.nodes == before.nodes
+    and offcut.energy == before.stored - now.stored
+    and offcut.places.size == before.nodes.size
+    and every index, place in offcut.places {
+      (place is none) == grows_from(before.nodes, index, piece)
+    }
+}
+
+// The vine's nodes are still just as the cut left them.
+pub spec fn is_untouched(vine: Vine, offcut: Offcut) -> Bool {
+  offcut.places.size == offcut.nodes.size
+    and offcut.nodes.first() == vine.nodes.first()
+    and offcut.places.first() == some(some(0))
+    and are_joined(vine.room, offcut.nodes)
+    and are_placed(offcut.nodes, offcut.places, vine.nodes)
+}
+
+// How many of the first `end` nodes fell, and how many leaves fell with them.
+spec fn fallen(offcut: Offcut, end: Int) -> (Int, Int) {
+  claim 0 <= result.1 <= result.0
+  decreases max(end, 0)
+
+  if end <= 1 { return (0, 0) }
+  (pieces, leaves) = fallen(offcut, end - 1)
+  if offcut.places.get(end - 1) is not some(none) { return (pieces, leaves) }
+  (pieces + 1, leaves + if offcut.nodes.get(end - 1)?.leaf is none { 0 } else { 1 })
+}
+
+// The vine has gained just the energy, leaves and stem that the cut took, and at most one more
+// piece, which is the stump's end.
+pub spec fn has_regained(before: Vine, offcut: Offcut, now: Vine) -> Bool {
+  (pieces, leaves) = fallen(offcut, offcut.nodes.size)
+  now.stored == before.stored + offcut.energy
+    and leaves_on(now.nodes) == leaves_on(before.nodes) + leaves
+    and pieces <= now.nodes.size - before.nodes.size <= pieces + 1
+}
+
 // Takes away a piece and all that grows from it. The leaves that go take their share of the store.
 pub fn Vine.cut(edit self, piece: Size) -> Offcut {
   require @can_cut(piece)
   claim is_cut(old self, piece, self)
+  claim is_offcut(old self, piece, self, result) and is_untouched(self, result)
 
   (stump, leaves_before, stored_before) = (@nodes[piece].parent, @leaf_count(), @stored)
   Remains { nodes, places } = @without(piece)
@@ -471,11 +534,82 @@ pub fn Vine.cut(edit self, piece: Size) -> Offcut {
 // vine, and `former` for each of the offcut's, unless it has died back.
 pub data Places { present: List<Size>, former: List<Size?> }
 
+// Each of the first nodes of `before` has a place of its own in `now`, where it's as it was, and is
+// joined to the same parent.
+spec fn are_kept(before: [Node], places: [Size], now: [Node]) -> Bool {
+  places.size <= before.size and every index, place in places {
+    (index == 0 or places[index - 1] < place)
+      and now.get(place) is some(node)
+      and places.get(before[index].parent) == node.parent
+      and before[index] == Node { ..node, parent: before[index].parent }
+  }
+}
+
+// Each of the offcut's first nodes that fell is in `now`, as it was and joined to the same parent.
+// It has moved only if it couldn't be joined where it was.
+spec fn are_back(room: Room, offcut: Offcut, places: [Size?], now: [Node]) -> Bool {
+  every index in 1..places.size {
+    if offcut.places.get(index) is some(none) {
+      offcut.nodes.get(index) is some(was)
+        and places[index] is some(place)
+        and now.get(place) is some(node)
+        and now.get(node.parent) is some(parent)
+        and places.get(was.parent) == some(some(node.parent))
+        and was == Node { ..node, parent: was.parent, at: was.at }
+        and (node.at == was.at or not can_join(room, parent.at, was.at))
+    }
+  }
+}
+
+// Each of the offcut's first nodes is back at the place in the list that it had before the cut.
+pub spec fn are_in_old_places(present: [Size], former: [Size?], offcut: Offcut) -> Bool {
+  every index in 0..former.size {
+    former[index] == index
+      and if offcut.places.get(index) is some(some(place)) { present.get(place) == index }
+  }
+}
+
 // The nodes with a branch back among them, or none if it can't be joined on. Their order decides
 // where buds wake, so it's the one from before the cut, followed by what has grown since.
 fn Vine.with_branch(self, offcut: Offcut) -> (List<Node>, Places)? {
+  claim if result is some((nodes, _)) {
+    nodes.size > 0 and nodes[0] == @nodes[0] and are_joined(@room, nodes)
+  }
+
+  claim if result is some((nodes, places)) {
+    places.present.size == @nodes.size
+      and are_kept(@nodes, places.present, nodes)
+      and places.former.size >= offcut.nodes.size
+      and are_back(@room, offcut, places.former, nodes)
+  }
+
+  spec lost = fallen(offcut, offcut.nodes.size)
+  claim if result is some((nodes, _)) {
+    leaves_on(nodes) == leaves_on(@nodes) + lost.1
+      and lost.0 <= nodes.size - @nodes.size <= lost.0 + 1
+  }
+
+  claim if is_untouched(self, offcut) {
+    result is some((nodes, places))
+      and nodes == offcut.nodes
+      and are_in_old_places(places.present, places.former, offcut)
+  }
+
   var nodes: List<Node> = [@nodes[0]], present: List<Size> = [0], former: List<Size?> = [0]
   for index in 1..offcut.nodes.size {
+    invariant nodes.size > 0 and nodes[0] == @nodes[0] and are_joined(@room, nodes)
+    invariant present.size > 0 and are_kept(@nodes, present, nodes)
+    invariant former.size == index and are_back(@room, offcut, former, nodes)
+    invariant leaves_on(nodes) == leaves_on(@nodes[..present.size]) + fallen(offcut, index).1
+    invariant 0
+      <= nodes.size - present.size - fallen(offcut, index).0
+      <= if index > offcut.stump { 1 } else { 0 }
+    invariant if is_untouched(self, offcut) {
+      nodes == offcut.nodes[..index]
+        and present.size == placed(offcut.places, index)
+        and are_in_old_places(present, former, offcut)
+    }
+
     was = offcut.nodes[index]
     fell = offcut.places[index] is none
 
@@ -500,6 +634,15 @@ fn Vine.with_branch(self, offcut: Offcut) -> (List<Node>, Places)? {
   }
 
   while @nodes.get(present.size) is some(node) {
+    invariant nodes.size > 0 and nodes[0] == @nodes[0] and are_joined(@room, nodes)
+    invariant present.size > 0 and are_kept(@nodes, present, nodes)
+    invariant are_back(@room, offcut, former, nodes)
+    invariant leaves_on(nodes) == leaves_on(@nodes[..present.size]) + lost.1
+    invariant 0 <= nodes.size - present.size - lost.0 <= 1
+    invariant if is_untouched(self, offcut) {
+      nodes == offcut.nodes and present.size == @nodes.size
+    }
+
     present.push(nodes.size)
     nodes.push(Node { ..node, parent: present[node.parent] })
   }
@@ -521,6 +664,12 @@ pub fn Vine.can_rejoin(self, offcut: Offcut) -> Bool { @with_branch(offcut) is n
 // Puts back the branch and the energy that its last cut took.
 pub fn Vine.rejoin(edit self, offcut: Offcut) -> Places {
   require @can_rejoin(offcut)
+  claim has_regained(old self, offcut, self)
+  claim result.present.size == old @nodes.size and are_kept(old @nodes, result.present, @nodes)
+  claim result.former.size >= offcut.nodes.size and are_back(@room, offcut, result.former, @nodes)
+  claim if is_untouched(old self, offcut) {
+    @nodes == offcut.nodes and are_in_old_places(result.present, result.former, offcut)
+  }
 
   (nodes, places) = @with_branch(offcut) else panic("it can be joined on")
   @nodes = nodes
