@@ -242,6 +242,22 @@ test "a branch bends to meet a stump that has sagged, and the rest of it is wher
     == before.vine.nodes[17..=20].map(node => node.at.cell())
 }
 
+test "a stump that has sagged and then died back is joined on where its stem is now" {
+  // As on a real vine, the two stems at the fork were born at different ticks.
+  var sketch = Sketch { ..spanning(20), tick: 1 }
+  for edit node in sketch.vine.nodes[21..] { node.born = 1 }
+  var plant = sketch.plant()
+  before = plant
+  plant.cut(15)
+  cut = plant
+  plant.pinch(2)
+  live(edit plant, 11)
+  later = plant
+  plant.take_back()
+  expect tally(later).0 == 21 and plant.vine.nodes[14].at != before.vine.nodes[14].at
+  audit_taking_back(before, cut, later, plant)
+}
+
 test "a cut isn't taken back if the branch could only meet its stump through a shelf" {
   var plant = spanning(15).plant()
   plant.cut(15)
@@ -417,14 +433,20 @@ fn audit_taking_back(before: Plant, cut: Plant, later: Plant, back: Plant) {
     if not left.tips.has(id) { expected.tips[id] = tip }
   }
 
-  fallen = whole.nodes.keys().filter(name => not left.nodes.has(name))
-  stump = copy fallen[0][..fallen[0].size - 1]
-  was = whole.nodes.get(stump) else panic("it had a stump")
-  has_sagged = expected.nodes.get_or_insert(stump, Node { ..was, leaf: none }).at != was.at
-  for name in fallen {
-    node = whole.nodes.get(name) else panic("it was there")
-    at = now.nodes.get(name)?.at else panic("it hasn't come back")
-    expected.nodes[name] = if has_sagged { Node { ..node, at } } else { node }
+  var returning = whole.nodes.keys().filter(name => not left.nodes.has(name))
+  stump = copy returning[0][..returning[0].size - 1]
+  if not expected.nodes.has(stump) { returning.push(stump) }
+  for name in returning {
+    var node = whole.nodes.get(name) else panic("it was there")
+    if name == stump { node.leaf = none }
+
+    // A piece may have moved only if its parent is now out of its reach.
+    from = now.nodes.get(name[..name.size - 1])?.at else panic("it has no parent")
+    if max((node.at.x - from.x).abs(), (node.at.y - from.y).abs()) > 512 {
+      node.at = now.nodes.get(name)?.at else panic("it hasn't come back")
+    }
+
+    expected.nodes[name] = node
   }
 
   expect now == expected
@@ -449,5 +471,34 @@ test "whenever a cut is taken back, just what fell returns, and just its buds go
     later = plant
     plant.take_back()
     audit_taking_back(before, cut, later, plant)
+  }
+}
+
+test "in any room, cuts can be taken back again and again, unless the stump has sagged" (
+  pieces: [Piece; 9],
+  root: (Column, Row),
+  seed: u32,
+) {
+  set_time_limit(120s)
+  drawn = room.parse(cluttered(pieces, root).join("\n").utf8_lossy()) catch _ { return }
+  var plant = Plant.new(drawn, seed, 0), dice = random.new(seed)
+  for _ in 0..30 {
+    live(edit plant, 8 * hour)
+    before = plant
+    piece = dice.below(plant.vine.nodes.size)
+    if not plant.vine.can_cut(piece) { continue }
+
+    plant.cut(piece)
+    cut = plant
+    live(edit plant, dice.below(hour))
+    later = plant
+    plant.take_back()
+    if later.can_take_back() {
+      audit_taking_back(before, cut, later, plant)
+    } else {
+      stump = before.vine.nodes[piece].parent
+      expect plant == later
+      expect parts(later).nodes.get(lineages(before)[stump])?.at != before.vine.nodes[stump].at
+    }
   }
 }
