@@ -42,6 +42,7 @@ It's best in a terminal of at least 80 by 24, with a font that has braille.
 | `p` | Choose a tip with the arrows, and Enter pinches it. Two buds wake behind it. |
 | `s` | Pick up a stake (again for the next), carry it with the arrows, and Enter puts it down. |
 | `c` | Take up the shears, to cut a branch off or the whole vine back. |
+| `u` | Take back the last cut, within an hour of making it. |
 | `r` | Replay the last week in a minute. Space pauses. |
 | Arrows or `hjkl` | Look around, if the room is larger than the screen. |
 | Esc | Cancel, or leave the replay. |
@@ -51,7 +52,8 @@ The vine is kept in `~/.local/state/vine`, or under `$XDG_STATE_HOME` if that's 
 keeps another one somewhere else. If `vine.pot` there is ever damaged, the program carries on from
 `vine.spare`, and keeps the damaged file as `damaged-….pot`. To start again, quit and delete
 `vine.pot`. The last vine is then kept as `earlier-….pot`. To have it back, quit and rename that to
-`vine.pot`, and the vine that it replaces is kept in the same way.
+`vine.pot`, and the vine that it replaces is kept in the same way. Files from earlier releases
+still open, but a release from before `u` can't open one that this has saved.
 
 ## Pruning
 With the shears (✂) in hand, all that would fall is marked: `×` for stem, `♤` for leaves and `~` for
@@ -63,11 +65,15 @@ tendrils. The status line counts it.
 | `c` | Choose the next piece of stem in this cell. The smallest cut comes first. |
 | `b` | Slide back toward the root, a fork at a time. |
 | Enter | Cut. If that would take over half of the vine, it asks first, and `y` goes ahead. |
+| `u` | Take back the last cut. |
 | Esc | Put the shears away. |
 
 The leaves that fall take their share of the energy, and two have to stay. Unless the cut is at a fork,
-two buds wake on the stump. A release from before the shears can't open a vine that was cut in the
-last week.
+two buds wake on the stump.
+
+Until the vine is an hour older, `u` takes the last cut back, even if you've quit in between. The
+branch and its share of the energy return, its buds go, and the rest stays as it is. If the stump has
+sagged meanwhile, the branch bends to meet it. Very rarely a shelf is then in the way, and `u` says so.
 
 ## Drawing your own room
     cp rooms/study.txt mine.txt              # and edit it
@@ -92,10 +98,10 @@ last week.
 ## What's proved
 - No point of a stem is in a shelf, in anything else that's solid, or outside the room. A stem's
   growth or sag is checked before it's made, and doesn't happen if it would break this rule or the
-  next. No tick, pinch, cut or move of a stake changes the room. Reading from the drawing what's solid
-  is only tested.
+  next. So is a branch's return. Neither a tick nor anything that you do changes the room. Reading from
+  the drawing what's solid is only tested.
 - Unbroken stem leads from every leaf to the root, and the last two leaves never fall. Both hold
-  after a cut too.
+  after a cut too, and after it's taken back.
 - In each five-minute tick, all new stem and leaves are paid for from what was stored and at most one
   harvest. The store never goes below zero, and a pinch, a cut or a stake adds nothing to it. There's
   no harvest at night, and a limit for each leaf by day. The exact amount, and that the vine does
@@ -112,6 +118,18 @@ last week.
   long catching up, before a large cut has been asked about, or if catching up has changed the list of
   what would fall. Drawing up that list, finding the piece again after others have died back, what
   counts as large, and the marks and counts on the screen are only tested.
+- Taking a cut back adds just the energy, leaves and stem that the cut took, and at most one more
+  piece. It can be done only once, and not once the vine is an hour older. When the branch is joined
+  on, every other piece and leaf stays as it is, and each of its own is as it was, on the same parent,
+  and has moved only if it couldn't be joined where it was. That the extra piece is a stump that had
+  died back, which tips and buds come and go, and what follows from a moved stake are only tested. So
+  is that within the hour it's refused only if something solid is in the way.
+- A cut that's taken back at once is never refused, and leaves the very same plant, tips and all, so it
+  grows on the same. That assumes that no tip has an id that's still to be given out, which is only
+  tested.
+- `u` acts once, at the present tick, marks that to be saved, and leaves the shears with nothing
+  chosen. If it's refused, or comes during a long catching up, the vine only catches up. Its notices,
+  the help line, and that it's ignored in a replay or with a tip or a stake in hand are only tested.
 - A replay doesn't start while the vine is known to be behind the clock. It goes through the recorded
   events in order, and they lead to the vine as it was when the replay began. Recording an event
   doesn't rewrite earlier ones, and nothing under a week old is forgotten. The replay's pace and
@@ -134,4 +152,5 @@ Also only tested:
 - That the vine survives a damaged or unreadable file, a power cut during a save or a rescue, a full
   disk, a signal and a second copy of the program, and that files from earlier releases still open.
 - That a vine that's never cut grows as it did before the shears, and that one cut back hard regrows.
+- That a vine whose cuts aren't taken back grows as it did before `u`.
 - That saving one vine never destroys another.
