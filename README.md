@@ -96,53 +96,57 @@ sagged meanwhile, the branch bends to meet it. Very rarely a shelf is then in th
   and can't hold on to the back wall. Draw it some shelves or stakes.
 
 ## What's proved
-- No point of a stem is in a shelf, in anything else that's solid, or outside the room. A stem's
-  growth or sag is checked before it's made, and doesn't happen if it would break this rule or the
-  next. So is a branch's return. Neither a tick nor anything that you do changes the room. Reading from
-  the drawing what's solid is only tested.
+The vine lives in ticks of five minutes. The proofs say nothing about a run that panics. That growth
+doesn't panic is only tested, in generated rooms and over five years in the built-in one. They also stop
+short of the screen, the clock and the disk. So which key does what, all that's drawn or said, reading
+the time, and reading and writing the files are only tested.
+
+Growing:
+- No point of a stem is in a shelf, in anything else that's solid, or outside the room. Growth, sagging
+  and a branch's return are checked first, and don't happen if they would break this rule or the next.
+  The room never changes. Reading from the drawing what's solid is only tested.
 - Unbroken stem leads from every leaf to the root, and the last two leaves never fall. Both hold
   after a cut too, and after it's taken back.
-- In each five-minute tick, all new stem and leaves are paid for from what was stored and at most one
-  harvest. The store never goes below zero, and a pinch, a cut or a stake adds nothing to it. There's
-  no harvest at night, and a limit for each leaf by day. The exact amount, and that the vine does
+- In each tick, all new stem and leaves are paid for from what was stored and what the leaves gather in
+  that tick. They gather nothing at night, and each has a limit by day. The store never goes below zero,
+  and a pinch, a cut or a stake adds nothing to it. The exact amount gathered, and that the vine does
   gather and grow, are only tested.
 - Catching up gives the same vine however often the program looks at the clock along the way, and
-  whichever way the clock has moved. Each look gains a week, or all that's missing if that's less.
-- Once the vine has caught up, Enter makes the chosen pinch or move just once, at the present tick,
-  and marks it to be saved. Before then it only catches up. Choosing, carrying and replaying don't
-  change the vine. What a pinch or a moved stake does to the stems is only tested.
+  whichever way the clock has moved. Each look makes up a week, or all that's missing if that's less.
+- A saved vine is used as it was read, with the UTC offset that it was planted by, and a new one is
+  planted only if none was found.
+
+Tending:
+- A pinch, a stake's move, a cut or `u` happens only when the vine has caught up. It happens once for
+  each press, and is marked to be saved. Choosing, carrying and replaying don't change the vine.
+- A pinch changes no stem or leaf. That it stops the tip that you chose, and wakes buds, is only tested.
+- A stake's landing place is straight down, on something solid or the room's bottom edge, and through
+  nothing solid. That the stake is then put there, and what stems let go of or catch, are only tested.
 - A cut takes the chosen piece and all that grows from it. Every other piece and leaf stays as it was,
   and the store keeps just the share of the leaves that are left, rounded down. That a cut is refused
   only if it would leave under two leaves, which tips go and which buds wake are only tested.
-- The shears cut once, at the present tick, and mark that to be saved. They don't during a replay or a
-  long catching up, before a large cut has been asked about, or if catching up has changed the list of
-  what would fall. Drawing up that list, finding the piece again after others have died back, what
-  counts as large, and the marks and counts on the screen are only tested.
-- Taking a cut back adds just the energy, leaves and stem that the cut took, and at most one more
-  piece. It can be done only once, and not once the vine is an hour older. When the branch is joined
-  on, every other piece and leaf stays as it is, and each of its own is as it was, on the same parent,
-  and has moved only if it couldn't be joined where it was. That the extra piece is a stump that had
-  died back, which tips and buds come and go, and what follows from a moved stake are only tested. So
-  is that within the hour it's refused only if something solid is in the way.
-- A cut that's taken back at once is never refused, and leaves the very same plant, tips and all, so it
-  grows on the same. That assumes that no tip has an id that's still to be given out, which is only
-  tested.
-- `u` acts once, at the present tick, marks that to be saved, and leaves the shears with nothing
-  chosen. If it's refused, or comes during a long catching up, the vine only catches up. Its notices,
-  the help line, and that it's ignored in a replay or with a tip or a stake in hand are only tested.
+- Nothing is cut during a replay, or if the vine catches up as you press the key and that changes what
+  would fall. Working out what would fall, keeping the shears on their piece as others die back, and
+  asking before a large cut are only tested.
+
+Taking a cut back:
+- `u` adds just the energy, leaves and stem that the cut took, and at most one more piece. It doesn't undo
+  what the vine gathered in between, which can be more than it would have gathered uncut.
+- It works only once, and not when the vine is twelve ticks older, which is 55 to 60 minutes after the
+  cut. Until then it's refused only if something solid is in the way, but that's only tested.
+- A `u` that works leaves the shears with nothing chosen. One that's refused does nothing to the vine.
+- Joining the branch on changes no other piece or leaf. Each of the branch's own pieces is as it was,
+  and moves only if it can't be joined where it was. That `u` moves nothing else afterward, which tips
+  and buds come and go, and that the extra piece is a stump that had died back are only tested.
+- If nothing has happened since the cut, not even a tick, `u` is never refused, and gives the very same
+  plant, tips and all. So it grows on as if it had never been cut. This relies on new tips being
+  numbered higher than all the others, which is only tested.
+
+Replaying:
 - A replay doesn't start while the vine is known to be behind the clock. It goes through the recorded
   events in order, and they lead to the vine as it was when the replay began. Recording an event
-  doesn't rewrite earlier ones, and nothing under a week old is forgotten. The replay's pace and
-  picture, and that it plays to the end, are only tested.
-- A vine that's loaded is used as it was read, with the UTC offset that it was planted by, and a new
-  one is planted only if none was found. Reading the clock, using that offset while the program is
-  open, and the files themselves are only tested.
-- The place worked out for a stake to land is straight down, on something solid, and through nothing
-  solid.
-
-These say nothing about a run that panics. That growth doesn't panic is only tested, in generated
-rooms and over five years in the built-in one. The proofs stop short of the screen, so which key does
-what is only tested too.
+  doesn't rewrite earlier ones, and nothing under a week old is forgotten. The replay's pace, and that
+  it plays to the end, are only tested.
 
 Checked whenever a file is read: its checksum, and that its stems are joined and clear of shelves.
 
