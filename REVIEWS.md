@@ -54,3 +54,52 @@
 In a scratch copy, four slips together left all 139 claims proved: a pinch takes the wrong tip, a stake
 doesn't drop, `u` bends the rest of the vine after a stake has moved, and the shears start at the large
 cut's question. None is in the program. README.md now says that those parts are only tested.
+
+## 2027-01-09, a second look, at a58e348
+
+The code is as it was for the review above, so its two bugs and its questions still stand.
+
+### Bug
+1. **A long stem that has lost its stakes can fall straight through a shelf.** It's rare, and I saw it
+   only in large rooms with many stakes.
+   - Input: a room of 160 by 50, counting from 0. It has glass in columns 135 to 154 of rows 1 to 5, a
+     floor of `=` in row 49, and `@` in column 18 of row 48. Thirteen stakes fill rows 7 to 48 of columns
+     20, 30 and so on to 140. A shelf, `=====`, is in columns 145 to 149 of row 19. Take
+     `Plant.new(room, 187, 132)` at tick 10,212, which is 35 days on. Carry each stake to column 0, put it
+     down, and wait 35 minutes.
+   - Right answer: the stem lands on the shelf, or stops above it. SPEC.md says that stems never pass
+     through shelves, and so does rule 3 in NOTES.md.
+   - What it did: in the built program, a stem ran above the whole shelf at tick 10,218, and under the
+     whole shelf at 10,219, where it had never been. These are rows 18 to 20:
+
+     ```
+     tick 10,218            tick 10,219
+     ♥♠⣇⠤⠤♠⠤⠒⠁  ⠓⠤⢄⠴⠁♥      ⠹♥♠⡄    ♠⣇       ⡇•
+      ⠘⠖⠁═════    ♥         ⢠♠⡆⡇═════⡣⠱⢄♠   ⡸
+                            ♥♠⠧⠒⠒⠒⠒⠊⠁♥⠈⠑⠢⠤⠴⠁♥
+     ```
+   - How often: I placed that shelf for seed 187. Of seeds 0 to 999 in the same room, 200 and 854 go
+     through it too. In a 200 by 55 room, stems went through shelves nine columns wide. I didn't see it
+     in the built-in room, or in rooms with five stakes or fewer.
+   - The claims permit it. They say that no stem is in a shelf after a tick, and nothing about the way
+     that it got there.
+
+### For the owner to decide
+- **Yellow leaves turn green again.** NOTES.md says that a leaf "yellows on its last day". In 40 vines
+  in the built-in room, over 90 days, 2,810 of 32,380 leaves went at least three quarters yellow, and then
+  wholly green. One lived nearly five days more (seed 3, planted at tick 132, node 341 at tick 6,984).
+  And 1,090 had yellowed for six hours or less when they fell. Should yellow mean that it will fall?
+- **The same drawing with other line endings counts as another room.** With a CR LF copy of
+  rooms/study.txt, `--room` refuses a vine that's in the built-in room, and suggests planting a second
+  one. It opens without `--room`. Should only what's drawn be compared?
+
+### Tried, with no bug found
+- The figures in README.md and NOTES.md, on 3,000 vines in the built-in room. They got to the window in
+  5 to 15 days, half of them within 7, and had 400 to 792 nodes from day 35 to 90. Cut back as far as they
+  could be at 90 days, in one cut or several, all had at least 65 leaves two weeks later, and none died.
+- Both stakes moved away from 600 young vines in the built-in room. No long stem stayed stuck in the air.
+- In the built program: Ctrl-Z in a replay and at the question, a second copy while the first is
+  suspended, closing the terminal after a cut and then `u`, Esc and `u` in one read, a pasted Enter and
+  `y`, and resizing down to 1 by 1 at the question. Left idle, it used about 4 MB and 0.1% of a core.
+- A `vine.pot` that's a link to another home's or to nothing (both refused), a home whose name isn't UTF-8,
+  an empty or relative `XDG_STATE_HOME`, and drawings with tabs, a lone CR, a byte order mark or an emoji.
