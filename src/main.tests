@@ -470,3 +470,102 @@ test "a new vine is three days old, however far it is from UTC" with scenarios {
     expect shows(open(), "Day 4, ")
   })
 }
+
+fn press(vine: HostProcess, keys: Str, answer: Str) {
+  vine.type_text(keys)
+  expect shows(vine, answer)
+  scenarios.wait(100ms)
+}
+
+fn pinch(vine: HostProcess) { press(vine, "p\r", "Pinched") }
+
+fn saved_vine() -> List<u8> {
+  read_file_bytes("pot/vine.pot") else panic("it wasn't saved")
+}
+
+// What the owner has done to the vine in this save, which is opened as README.md says.
+fn care_in(contents: [u8]) -> List<diary.Care> {
+  write_file("elsewhere/vine.pot", contents)
+  :sound(found) = pot.load("elsewhere") else panic("it doesn't open")
+  found.diary.events.filter_map(event => if event is :care(care) { care } else { none })
+}
+
+fn has_pinch(contents: [u8]) -> Bool { care_in(contents).any(care => care is :pinch(_)) }
+
+// All of the saves that the owner could open.
+fn openable() -> List<List<u8>> { files_named("vine.pot") + files_named("earlier-") }
+
+// Whether the screen or the terminal has named every earlier vine in the folder.
+fn has_named_all_kept(vines: [HostProcess]) -> Bool {
+  said = vines.map(vine => screen(vine) + vine.terminal_output() + vine.stderr()).join("\n")
+  io.list_names("pot").all(name => not name.starts_with("earlier-") or said.contains(name))
+}
+
+// mv pot NAME; cp -a NAME pot
+fn replace_folder_with_a_copy(name: Str = "old") {
+  io.rename("pot", "./{name}")
+  io.make_folders("pot")
+  for file in io.list_names("./{name}") { io.copy_file("./{name}/{file}", "pot/{file}") }
+}
+
+test "what's done in each of two copies is kept, after the folder is replaced" with scenarios {
+  scenarios.run(main, autostart: false, () => {
+    first = open()
+    scenarios.wait(1s)
+    replace_folder_with_a_copy()
+    second = open()
+    pinch_at = each(0..4)
+    if pinch_at == 1 { pinch(first) }
+    press(second, "cb\ry", " fell.")
+    if pinch_at == 2 { pinch(first) }
+    quit(second)
+    if pinch_at == 3 { pinch(first) }
+    quit(first)
+    expect openable().any(save => care_in(save).any(care => care is :cut(_)))
+    expect openable().any(save => has_pinch(save)) == (pinch_at > 0)
+    expect has_named_all_kept([first, second])
+  })
+}
+
+test "putting back a backup keeps the newer vine, and says so once" with scenarios {
+  scenarios.run(main, autostart: false, () => {
+    quit(open())
+    backup = saved_vine()
+    newer = open()
+    pinch(newer)
+    quit(newer)
+    write_file("pot/vine.pot", backup)
+
+    restored = start_command("--home pot", has_terminal: true)
+    expect shows(restored, "Another save was kept") and has_named_all_kept([restored])
+    quit(restored)
+    expect not has_pinch(saved_vine())
+    expect files_named("earlier-").map(save => has_pinch(save)) == [true]
+
+    again = open()
+    scenarios.wait(6s)
+    quit(again)
+    expect not again.terminal_output().contains("kept") and again.stderr() == ""
+    expect files_named("").size == 3
+  })
+}
+
+test "ordinary use leaves no extra files, and a rescue leaves just the damaged one" with scenarios {
+  scenarios.run(main, autostart: false, () => {
+    for _ in 0..10 {
+      vine = open()
+      press(vine, "p\r", "bud")
+      press(vine, "c\ry", " fell.")
+      press(vine, "u", "came back")
+      quit(vine)
+      move_clock(24h)
+    }
+
+    expect io.list_names("pot") == ["vine.pot", "vine.spare"]
+    write_file("pot/vine.pot", damaged(saved_vine(), :flipped_bit))
+    rescued = start_command("--home pot", has_terminal: true)
+    expect shows(rescued, "its spare was used")
+    quit(rescued)
+    expect files_named("damaged-").size == 1 and files_named("").size == 3
+  })
+}
