@@ -1,5 +1,6 @@
 // These tests run the real main on a simulated machine, so waiting takes no time.
 import crc
+import ./geometry
 import server/scenarios {
   CommandResult, HostProcess, becomes_true, move_clock, power_loss, read_file, read_file_bytes,
   remove_file, run_command, set_disk_fault, start_command, write_file,
@@ -567,5 +568,62 @@ test "ordinary use leaves no extra files, and a rescue leaves just the damaged o
     expect shows(rescued, "its spare was used")
     quit(rescued)
     expect files_named("damaged-").size == 1 and files_named("").size == 3
+  })
+}
+
+type Desk = Size where it < 2
+
+// What an owner with two terminals may do to the program, and to its files.
+type Move =
+  | open_in(Desk)
+  | tend_in(Desk)
+  | quit_in(Desk)
+  | kill_in(Desk)
+  | back_up
+  | restore(is_spare: Bool)
+  | replace_folder
+
+// Each thing that the owner has done, of which one of these saves has a record.
+fn records(saves: [List<u8>]) -> Set<diary.Care> { Set.of(saves.flat_map(save => care_in(save))) }
+
+fn in_folder() -> Set<diary.Care> { records(files_named("vine.") + files_named("earlier-")) }
+
+// Every `step` gives a different record: the second stake is dropped from that many rows up.
+fn tend_uniquely(vine: HostProcess, step: Int) -> diary.Care {
+  vine.type_text("ss{"k".repeat(step)}\r")
+  scenarios.wait(1s)
+  :move_stake(1, geometry.Cell { column: 46, row: 20 - step })
+}
+
+test "whatever happens to the folder, all that's done is saved, and no save destroys it" (
+  moves: [Move; 14],
+) with scenarios {
+  set_time_limit(120s)
+  scenarios.run(main, autostart: false, () => {
+    first = open()
+    scenarios.wait(1s)
+    var copies: List<HostProcess?> = [first, none], backup = saved_vine()
+    for step, move in moves {
+      var precious = in_folder()
+      match move {
+        :open_in(desk) | :tend_in(desk) if copies[desk] is none => {
+          vine = start_command("--home pot", has_terminal: true)
+          if vine.wait_for_exit(1s) is none { copies[desk] = vine }
+        }
+        :open_in(_) => {}
+        :tend_in(desk) => if copies[desk] is some(vine) { precious.add(tend_uniquely(vine, step)) }
+        :quit_in(desk) => if copies[desk].take() is some(vine) { quit(vine) }
+        :kill_in(desk) => if copies[desk].take() is some(vine) { vine.signal(:kill) }
+        :back_up => backup = saved_vine()
+        :restore(is_spare) => {
+          // It's the owner who replaces this file, and not the program.
+          write_file(if is_spare { "pot/vine.spare" } else { "pot/vine.pot" }, backup)
+          continue
+        }
+        :replace_folder => replace_folder_with_a_copy("old-{step}")
+      }
+
+      expect in_folder().has_all(precious)
+    }
   })
 }
