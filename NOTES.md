@@ -16,6 +16,8 @@
 6. I never lose my vine, or what I did to it, to a crash, a damaged file or a second copy of the
    program.
 7. A cut takes exactly what I was shown, and nothing else.
+8. No save destroys the only record of something that I did to my vine, whatever has happened to its
+   folder.
 
 ## Other rules
 - A room is drawn with the legend in README.md, and there's a built-in one. A drawing isn't refused
@@ -50,8 +52,13 @@
   disk. If neither can be read, the program refuses to start, and leaves both alone.
 - Before a save replaces either file, it keeps another vine that's there as `earlier-….pot`, and
   anything else as `damaged-….pot`. So a vine that's put back while the program is open is just set
-  aside again. Another save of the same vine isn't kept, and a file that the disk can't read is kept
-  as an empty one.
+  aside again. A file that the disk can't read is kept as an empty one, and nothing that's kept
+  replaces a different file.
+- A save of the same vine is kept as `earlier-….pot` too, unless this copy of the program opened or
+  wrote it. That's so even if nothing was done in it, as after a crash between the two writes.
+- Only that kind is announced, by a notice that names the file. It follows any other notice on the
+  status line, and then has five seconds alone. No key dismisses it, and it waits during a replay, or
+  while a tip, a stake or a piece is chosen. If it hasn't had its time by quitting, it's printed.
 - What the owner does is saved at once. If the disk won't take it, the program says so and keeps
   trying. If it still won't when they quit, the program fails, and the last good save stands.
 - A vine can be open in one terminal at a time.

@@ -52,7 +52,8 @@ The vine is kept in `~/.local/state/vine`, or under `$XDG_STATE_HOME` if that's 
 keeps another one somewhere else. If `vine.pot` there is ever damaged, the program carries on from
 `vine.spare`, and keeps the damaged file as `damaged-….pot`. To start again, quit and delete
 `vine.pot`. The last vine is then kept as `earlier-….pot`. To have it back, quit and rename that to
-`vine.pot`, and the vine that it replaces is kept in the same way. Files from earlier releases
+`vine.pot`, and the vine that it replaces is kept in the same way. So is a newer save of the same
+vine, if you put back a backup, and a notice then names the file. Files from earlier releases
 still open, but a release from before `u` can't open one that this has saved.
 
 ## Pruning
@@ -157,4 +158,4 @@ Also only tested:
   disk, a signal and a second copy of the program, and that files from earlier releases still open.
 - That a vine that's never cut grows as it did before the shears, and that one cut back hard regrows.
 - That a vine whose cuts aren't taken back grows as it did before `u`.
-- That saving one vine never destroys another.
+- That a save destroys neither another vine, nor a save of the same one that it didn't grow from.

@@ -3,6 +3,7 @@
 import ./diary { Care, Diary, Replay, left_alone, next }
 import ./geometry { Cell }
 import ./plant { Plant }
+import ./pot { Ledger }
 import ./room { Stake }
 import ./shears { Motion, Shears, Stage }
 import ./ticks { day, week }
@@ -42,6 +43,7 @@ pub type App {
   // itself.
   saved_tick: Int? = none,
   pub readonly save_failed: Bool = false,
+  pub ledger: Ledger = Ledger(),
 }
   // Looking, choosing, carrying and replaying leave the vine alone.
   claim every method except [keep_up, confirm, cut, take_back, tend] { @diary == old @diary }

@@ -14,7 +14,7 @@ import ./app { App }
 import ./diary { Diary }
 import ./picture
 import ./plant { Plant }
-import ./pot { Pot }
+import ./pot { Ledger, Pot }
 import ./room { Room }
 import ./ticks
 import ./view
@@ -87,10 +87,10 @@ fn lock_home(home: Path) -> io.Lock {
 }
 
 // Also returns what to tell the owner.
-fn find_or_plant(home: Path, room_file: cli.File?) -> (Pot, Str) {
+fn find_or_plant(home: Path, room_file: cli.File?, edit ledger: Ledger) -> (Pot, Str) {
   // A saved vine is taken just as it was, with its own clock, and is never planted over.
   claim if succeeds {
-    any pot.load(folder) returned found {
+    any pot.load(folder, _) returned found {
       folder == home
         and (found is :nothing or found == :sound(result.0) or found == :rescued(result.0))
     }
@@ -99,7 +99,7 @@ fn find_or_plant(home: Path, room_file: cli.File?) -> (Pot, Str) {
   claim before plant_cutting(_) { last pot.load returned :nothing }
 
   drawn = read_room(room_file)
-  found = pot.load(home) catch e {
+  found = pot.load(home, edit ledger) catch e {
     fail Failure {
       message: match e {
         pot.Damaged(_) => "{pot.file_in(home).display()} is damaged, or is from a later version, and has no good spare. It's been left alone"
@@ -130,7 +130,7 @@ fn plant_cutting(take drawn: Room) -> Pot {
 }
 
 fn save(home: Path, utc_offset: Int, edit app: App) {
-  pot.save(home, utc_offset, app.diary) catch e {
+  pot.save(home, utc_offset, app.diary, edit app.ledger) catch e {
     fail Failure { message: "can't save the vine: {e}" }
   }
 
@@ -142,6 +142,14 @@ fn autosave(home: Path, utc_offset: Int, edit app: App) {
   if app.needs_saving() and ui.every("save", if app.save_failed { 5s } else { 1ms }) {
     save(home, utc_offset, edit app) catch _ { app.mark_save_failed() }
   }
+}
+
+// The screen has gone, so any news goes to the terminal. Even a save that fails may have some.
+fn save_and_report(home: Path, utc_offset: Int, edit app: App) {
+  var failure: Failure? = none
+  save(home, utc_offset, edit app) catch e { failure = e }
+  for line in app.ledger.news { io.print_error("vine: {line}") }
+  if take failure is some(e) { fail e }
 }
 
 // Takes over the terminal, runs the view until it ends, and then puts the terminal back.
@@ -165,13 +173,13 @@ fn run_on_screen(home: Path, utc_offset: Int, edit app: App) -> ui.Ending {
 fn run(options: Options) -> ui.Ending {
   // The vine is read only after its folder has been locked. It's the one that the app starts with,
   // and it runs by the clock that it came with.
-  claim before pot.load(folder) { lock_home(folder) returned _ }
+  claim before pot.load(folder, _) { lock_home(folder) returned _ }
   claim before App.new(opened, _) {
     any find_or_plant returned found { found.0.diary == opened }
   }
 
   claim before run_on_screen(folder, offset, _) {
-    any find_or_plant(from, _) returned found { from == folder and found.0.utc_offset == offset }
+    any find_or_plant(from, _, _) returned found { from == folder and found.0.utc_offset == offset }
   }
 
   if options.preview is some(days) {
@@ -181,11 +189,13 @@ fn run(options: Options) -> ui.Ending {
 
   home = home_folder(options.home)
   _lock = lock_home(home)
-  (Pot { utc_offset, diary }, notice) = find_or_plant(home, options.room)
+  var ledger = Ledger()
+  (Pot { utc_offset, diary }, notice) = find_or_plant(home, options.room, edit ledger)
   var app = App.new(diary, notice)
+  app.ledger = ledger
   app.keep_up(ticks.at(Clock.now(), utc_offset))
   ending = run_on_screen(home, utc_offset, edit app)
-  save(home, utc_offset, edit app)
+  save_and_report(home, utc_offset, edit app)
   ending
 }
 

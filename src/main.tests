@@ -487,7 +487,8 @@ fn saved_vine() -> List<u8> {
 // What the owner has done to the vine in this save, which is opened as README.md says.
 fn care_in(contents: [u8]) -> List<diary.Care> {
   write_file("elsewhere/vine.pot", contents)
-  :sound(found) = pot.load("elsewhere") else panic("it doesn't open")
+  var ledger = Ledger()
+  :sound(found) = pot.load("elsewhere", edit ledger) else panic("it doesn't open")
   found.diary.events.filter_map(event => if event is :care(care) { care } else { none })
 }
 
@@ -625,5 +626,26 @@ test "whatever happens to the folder, all that's done is saved, and no save dest
 
       expect in_folder().has_all(precious)
     }
+  })
+}
+
+test "a save that's kept on the way out is named on the terminal, however it ends" with scenarios {
+  scenarios.run(main, autostart: false, () => {
+    quit(open())
+    backup = saved_vine()
+    newer = tend_a_vine()
+    write_file("pot/vine.pot", backup)
+    remove_file("pot/vine.spare")
+    vine = open()
+    scenarios.wait(1s)
+    write_file("pot/vine.pot", newer)
+    match each(0..3) {
+      0 => vine.type_text("q")
+      1 => vine.type_text("\x03")
+      else => vine.signal(:term)
+    }
+
+    expect vine.wait_for_exit(1s) is not none and files_named("earlier-") == [newer]
+    expect has_named_all_kept([vine])
   })
 }

@@ -4,6 +4,7 @@
 import bytes { Bytes }
 import crc
 import io
+import sha256
 import ./diary { Diary, Event }
 import ./plant { Plant }
 
@@ -40,21 +41,42 @@ pub fn file_in(folder: Path) -> Path { "{folder}/vine.pot" }
 
 fn spare_in(folder: Path) -> Path { "{folder}/vine.spare" }
 
+// What one copy of the program knows of the files.
+pub type Ledger {
+  // The digests of the saves that it opened or wrote. Its vine has grown from those, so they're the
+  // only ones that it can replace without losing anything.
+  own: Set<[u8; 32]> = Set(),
+  // What it has kept, in the words that the owner has yet to be told.
+  pub news: List<Text> = [],
+}
+
+pub fn Ledger.new() -> Ledger { Ledger {} }
+
+fn Ledger.note_own(edit self, contents: [u8]) { @own.add(sha256.sha256(contents)) }
+
+fn Ledger.is_own(self, contents: [u8]) -> Bool { @own.has(sha256.sha256(contents)) }
+
 // A vine is `rescued` if its file was damaged, and it came from the spare.
 pub type Found = nothing | sound(Pot) | rescued(Pot)
 
 // Deleting the file is how the owner starts again, so the spare doesn't stand in for a missing one.
-pub fn load(folder: Path) -> Found {
+pub fn load(folder: Path, edit ledger: Ledger) -> Found {
   // A file that's there is never taken for an empty pot, whatever is in it.
   claim if succeeds and result is :nothing {
     any read_if_there(path) returned read_back { path == file_in(folder) and read_back is none }
   }
 
   contents = read_if_there(file_in(folder)) else return :nothing
-  if decode(contents) is some(pot) { return :sound(pot) }
+  if open(contents, edit ledger) is some(pot) { return :sound(pot) }
 
   spare = read_if_there(spare_in(folder)) else fail Damaged {}
-  :rescued(decode(spare) else fail Damaged {})
+  :rescued(open(spare, edit ledger) else fail Damaged {})
+}
+
+fn open(contents: [u8], edit ledger: Ledger) -> Pot? {
+  pot = try decode(contents)
+  ledger.note_own(contents)
+  pot
 }
 
 // A file that a failing disk can't give back counts as one that has lost its contents.
@@ -69,23 +91,35 @@ fn read_if_there(path: Path) -> List<u8>? {
 }
 
 // The spare is written first, so that it's never older than the file that it stands in for.
-pub fn save(folder: Path, utc_offset: Int, diary: Diary) {
+pub fn save(folder: Path, utc_offset: Int, diary: Diary, edit ledger: Ledger) {
   contents = encode(utc_offset, diary)
+
+  // A save that fails may still have written either file.
+  ledger.note_own(contents)
   for path in [spare_in(folder), file_in(folder)] {
     // The owner may have put something else there at any time, even since the last save.
-    if read_if_there(path) is some(present) { keep_unless_own(folder, present, diary.now) }
+    if read_if_there(path) is some(present) and not ledger.is_own(present) {
+      seed = unpack(present)?.start.seed
+      name = keep(folder, if seed is none { "damaged" } else { "earlier" }, present)
+      if seed == diary.now.seed { ledger.news.push_unique("Another save was kept as {name}.") }
+    }
+
     io.save(path, contents)
   }
 }
 
-// Copies a file's contents to another name, unless they're a save of this plant, which is known by
-// its seed. The name comes from the contents, so that one that's kept doesn't replace another.
-fn keep_unless_own(folder: Path, contents: [u8], own: Plant) {
-  label = match unpack(contents) {
-    some(saved) if saved.start.seed == own.seed => return
-    some(_) => "earlier"
-    none => "damaged"
-  }
+// Saves the contents under a name that comes from them, so keeping them twice makes one file. It
+// passes over a name that has something else, and returns the one that it used.
+fn keep(folder: Path, label: Str, contents: [u8]) -> Text {
+  var number = crc.crc32(0, contents)
+  loop {
+    name = "{label}-{number.hex(8)}.pot"
+    path: Path = "{folder}/{name}"
+    if not io.exists(path) or (read_if_there(path) is some(present) and present == contents) {
+      io.save(path, contents)
+      return name
+    }
 
-  io.save("{folder}/{label}-{crc.crc32(0, contents).hex(8)}.pot", contents)
+    number +%= 1
+  }
 }

@@ -113,13 +113,18 @@ test "a file that's changed or cut short is refused" (at: u16, flip: u8) {
 
 with Fs, Disk, FileInfo, FileControl = FakeDisk.new()
 
+fn new_home() -> Ledger {
+  io.make_folders("home")
+  Ledger()
+}
+
 test "whenever the power fails in a save, the vine is the old or the new, even after damage" {
   (before, after) = (tended(0), tended(1))
-  io.make_folders("home")
-  save("home", 0, before)
+  var ledger = new_home()
+  save("home", 0, before, edit ledger)
   Disk.power_loss_after = each(0..16)
   is_saved = {
-    save("home", 0, after)
+    save("home", 0, after, edit ledger)
     true
   } catch _ {
     false
@@ -127,50 +132,51 @@ test "whenever the power fails in a save, the vine is the old or the new, even a
 
   Disk.restart(each(0..4))
 
-  :sound(found) = load("home") else panic("the file was lost")
+  :sound(found) = load("home", edit ledger) else panic("the file was lost")
   expect found.diary == after or (found.diary == before and not is_saved)
 
   // The spare may be ahead of the file, but never behind it.
   io.save("home/vine.pot", "rot")
-  :rescued(spare) = load("home") else panic("the spare was lost")
+  :rescued(spare) = load("home", edit ledger) else panic("the spare was lost")
   expect spare == found or spare.diary == after
 }
 
 test "whenever the power fails in a rescue, the vine is still there" {
   diary = tended(0)
-  io.make_folders("home")
-  save("home", 0, diary)
+  var ledger = new_home()
+  save("home", 0, diary, edit ledger)
   io.save("home/vine.pot", "rot")
   Disk.power_loss_after = each(0..24)
   {
-    _ = load("home")
-    save("home", 0, diary)
+    _ = load("home", edit ledger)
+    save("home", 0, diary, edit ledger)
   } catch _ {}
 
   Disk.restart(each(0..4))
 
-  expect load("home") is :sound(pot) | :rescued(pot) and pot.diary == diary
+  expect load("home", edit ledger) is :sound(pot) | :rescued(pot) and pot.diary == diary
   expect Fs.files.any((_, contents) => contents == "rot".bytes)
 }
 
 test "a file that the disk can't read is rescued, but one that's only forbidden isn't passed over" {
   diary = tended(0)
-  io.make_folders("home")
-  save("home", 0, diary)
+  var ledger = new_home()
+  save("home", 0, diary, edit ledger)
   Fs.read.answer_next(:failed(:other))
-  expect load("home") == :rescued(Pot { utc_offset: 0, diary })
+  expect load("home", edit ledger) == :rescued(Pot { utc_offset: 0, diary })
   Fs.read.answer_next(:failed(:denied))
-  expect load("home") fails io.Error { reason: :denied, .. }
+  expect load("home", edit ledger) fails io.Error { reason: :denied, .. }
 }
 
 // What may be in one of the two files, if the owner, the disk or another run has been at it.
-type Filling = missing | own_vine | other_vine | garbage
+type Filling = missing | own_save | other_save | other_vine | garbage
 
-// `variety` makes other vines, and garbage, differ from one file to the next.
+// `variety` makes other saves, other vines and garbage differ from one file to the next.
 fn fill(path: Path, filling: Filling, variety: Int) {
   match filling {
     :missing => io.remove(path)
-    :own_vine => io.save(path, encode(0, cutting(1)))
+    :own_save => io.save(path, encode(0, cutting(1)))
+    :other_save => io.save(path, encode(0, pinched(variety)))
     :other_vine => io.save(path, encode(0, cutting(2 + variety)))
     :garbage => io.save(path, "rot {variety}")
   }
@@ -178,25 +184,40 @@ fn fill(path: Path, filling: Filling, variety: Int) {
 
 fn cutting(seed: Int) -> Diary { Diary.new(grown("@  :", seed, 0)) }
 
+// The same vine as `cutting(1)`, with a past of its own.
+fn pinched(ticks: Int) -> Diary {
+  var diary = cutting(1)
+  diary.catch_up(ticks)
+  diary.record(:care(:pinch(0)))
+  diary
+}
+
 fn all_contents() -> Set<List<u8>> { Set.of(Fs.files.values()) }
 
-test "whatever is in the folder, a run destroys nothing but an older save of its own vine" {
-  var diary = cutting(1)
+test "whatever is in the folder, a run destroys nothing but a save that it opened or wrote" {
+  var ledger = new_home(), diary = cutting(1)
+  if each(true, false) {
+    save("home", 0, diary, edit ledger)
+  } else {
+    fill(file_in("home"), :own_save, 0)
+    _ = load("home", edit ledger)
+  }
+
   diary.catch_up(1)
-  io.make_folders("home")
   fill(file_in("home"), each(Filling.all), 0)
   fill(spare_in("home"), each(Filling.all), 1)
   precious = all_contents().difference(Set.of([encode(0, cutting(1))]))
 
-  // The files got that way either before the run loaded them, or while it was open.
+  // Another run's opening them changes nothing.
   if each(true, false) {
-    _ = load("home") catch Damaged(_) { Found.nothing }
+    var other = Ledger()
+    _ = load("home", edit other) catch Damaged(_) { Found.nothing }
   }
 
   steps = each(0..=32)
   Disk.power_loss_after = steps
   is_saved = {
-    save("home", 0, diary)
+    save("home", 0, diary, edit ledger)
     true
   } catch _ {
     false
@@ -206,5 +227,32 @@ test "whatever is in the folder, a run destroys nothing but an older save of its
   expect is_saved or steps < 32
   Disk.restart(each(0..2))
   expect all_contents().has_all(precious)
-  if is_saved { expect load("home") == :sound(Pot { utc_offset: 0, diary }) }
+  if is_saved {
+    expect load("home", edit ledger) == :sound(Pot { utc_offset: 0, diary })
+  }
+}
+
+test "a file that has the name for a kept save isn't replaced by it" {
+  var ledger = new_home()
+  other = encode(0, pinched(0))
+  io.save("home/earlier-{crc.crc32(0, other).hex(8)}.pot", encode(0, pinched(1)))
+  for path in [file_in("home"), spare_in("home")] { io.save(path, other) }
+  precious = all_contents()
+  save("home", 0, cutting(1), edit ledger)
+  expect all_contents().has_all(precious) and Fs.files.size == 4 and ledger.news.size == 1
+}
+
+test "wherever a save fails, trying again keeps just what's another's, and has news of it once" {
+  var ledger = new_home(), diary = cutting(1)
+  fill(spare_in("home"), :other_save, 0)
+  failing = each(0..=24)
+  Fs.failing_changes = [failing]
+  save("home", 0, diary, edit ledger) catch _ { expect failing < 24 }
+
+  Fs.failing_changes = []
+  diary.catch_up(1)
+  save("home", 0, diary, edit ledger)
+  [kept, "vine.pot", "vine.spare"] = io.list_names("home") else panic("there are other files")
+  expect io.read("home/{kept}") == encode(0, pinched(0))
+  expect ledger.news == ["Another save was kept as {kept}."]
 }

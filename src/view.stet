@@ -12,6 +12,7 @@ import ./vine { leaf_cost, stem_cost }
 
 const frame_time = 33ms
 const idle_frame_time = 1s
+const notice_time = 5s
 
 // A timer that's due goes ahead of a key that's waiting, as it may when the machine wakes. So an
 // Enter that comes this soon after the marks have changed was meant for the old ones.
@@ -23,7 +24,13 @@ pub fn show(edit app: App, tick: Int, progress: Int) {
   if ui.every("beat", if app.lag > 0 { frame_time } else { idle_frame_time }) { app.keep_up(tick) }
 
   // A notice's time runs only while nothing more urgent has taken its place.
-  if status(app) == app.notice and ui.after("notice {app.notice}", 5s) { app.clear_notice() }
+  if status(app) == notice_line(app) and ui.after("notice {app.notice}", notice_time) {
+    app.clear_notice()
+  }
+
+  if news(app) is some(line) and status(app) == line and ui.after("news {line}", notice_time) {
+    _ = app.ledger.news.remove(0)
+  }
 
   // Until the next beat, the vine may be a tick behind the clock.
   is_live = tick == app.diary.now.tick and app.mode is not :replaying(_)
@@ -212,7 +219,7 @@ fn status(app: App) -> Text {
     return "Catching up: {app.lag.ceil_div(day).with_noun("day", "days")} to go"
   }
 
-  if not app.notice.is_empty() { return app.notice }
+  if not app.notice.is_empty() or news(app) is not none { return notice_line(app) }
   if app.mode is :replaying(showing) {
     return "Replay {timeline(showing)} {date(showing.replay.plant)}"
   }
@@ -229,6 +236,18 @@ fn status(app: App) -> Text {
 
   leaves = plant.vine.leaf_count().with_noun("leaf", "leaves")
   "{date(plant)} · {leaves} · {plant.tips.size.with_noun("tip", "tips")} · energy {gauge(plant)}"
+}
+
+// News may not fit after a notice, so its own time starts when it has the line to itself.
+fn notice_line(app: App) -> Text {
+  line = news(app) else return app.notice
+  if app.notice.is_empty() { line } else { "{app.notice} {line}" }
+}
+
+// News of a kept save comes unasked, so it waits while the owner is in the middle of something.
+fn news(app: App) -> Text? {
+  is_idle = app.mode is :watching or (app.mode is :pruning(held) and held.piece is none)
+  if is_idle { copy try app.ledger.news.first() } else { none }
 }
 
 fn shears_status(plant: Plant, held: Shears) -> Text {

@@ -870,3 +870,18 @@ test "a replay shows the gap for as long as it was there" {
     expect replay.plant == plant
   }
 }
+
+test "news of a kept save hides neither a notice nor the shears' counts, and no key loses it" {
+  var desk = desk_with(shelved().plant())
+  desk.choose(7)
+  desk.app.ledger.news = ["One was kept.", "So was another."]
+  expect desk.wait(1m).contains("would fall") and desk.press("\r").contains("(y/n)")
+  _ = desk.press("yu\x1bu")
+  expect desk.status() == "There's no cut to take back. One was kept."
+  for line in ["One was kept.", "So was another."] {
+    _ = desk.wait(5s)
+    expect desk.status() == line
+  }
+
+  expect desk.wait(5s).contains("energy") and desk.app.ledger.news.is_empty()
+}
