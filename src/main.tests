@@ -649,3 +649,68 @@ test "a save that's kept on the way out is named on the terminal, however it end
     expect has_named_all_kept([vine])
   })
 }
+
+test "a folder that's deleted is made again by the next save, and is locked" with scenarios {
+  scenarios.run(main, autostart: false, () => {
+    vine = open()
+    scenarios.wait(1s)
+    io.remove_tree("pot")
+    pinches = each(true, false)
+    if pinches {
+      pinch(vine)
+      expect not vine.terminal_output().contains("Can't save") and has_pinch(saved_vine())
+      expect refuses("--home pot", "already open")
+    }
+
+    quit(vine)
+    last = saved_vine()
+    quit(open())
+    expect files_named("") == [last, last] and has_pinch(last) == pinches
+  })
+}
+
+test "a file that's put where the folder was is left alone, and nothing is saved" with scenarios {
+  scenarios.run(main, autostart: false, () => {
+    vine = open()
+    scenarios.wait(1s)
+    io.remove_tree("pot")
+    write_file("pot", "shopping list")
+    press(vine, "p\r", "Can't save")
+    vine.type_text("q")
+    expect vine.wait_for_exit(10s) == 1 and read_file("pot") == "shopping list"
+  })
+}
+
+test "after a save in a folder that was replaced, a second copy is turned away" with scenarios {
+  scenarios.run(main, autostart: false, () => {
+    vine = open()
+    scenarios.wait(1s)
+    replace_folder_with_a_copy()
+    pinch(vine)
+    second = start_command("--home pot", has_terminal: true)
+    expect second.wait_for_exit(1s) == 1 and files_named("").size == 2
+  })
+}
+
+test "two copies that save at the same time don't destroy each other's saves" with scenarios {
+  scenarios.run(main, autostart: false, () => {
+    first = open()
+    scenarios.wait(1s)
+    replace_folder_with_a_copy()
+    second = open()
+    scenarios.wait(1s)
+
+    // Each is left with something to save on its way out.
+    set_disk_fault(:full)
+    done = Set.of([tend_uniquely(first, 1), tend_uniquely(second, 2)])
+    set_disk_fault(:ok)
+    set_disk_fault(:slow(10ms), optional: true)
+    (early, late) = each((first, second), (second, first))
+    early.type_text("q")
+    scenarios.wait(5ms * each(0..12))
+    late.type_text("q")
+    expect early.wait_for_exit(10s) == 0 and late.wait_for_exit(10s) == 0
+    set_disk_fault(:ok)
+    expect records(openable()) == done and has_named_all_kept([first, second])
+  })
+}
