@@ -583,6 +583,7 @@ type Move =
   | back_up
   | restore(is_spare: Bool)
   | replace_folder
+  | delete_folder
 
 // Each thing that the owner has done, of which one of these saves has a record.
 fn records(saves: [List<u8>]) -> Set<diary.Care> { Set.of(saves.flat_map(save => care_in(save))) }
@@ -612,16 +613,23 @@ test "whatever happens to the folder, all that's done is saved, and no save dest
           if vine.wait_for_exit(1s) is none { copies[desk] = vine }
         }
         :open_in(_) => {}
-        :tend_in(desk) => if copies[desk] is some(vine) { precious.add(tend_uniquely(vine, step)) }
+        :tend_in(desk) => if copies[desk] is some(vine) {
+          precious.add(tend_uniquely(vine, step))
+          expect start_command("--home pot", has_terminal: true).wait_for_exit(1s) == 1
+        }
         :quit_in(desk) => if copies[desk].take() is some(vine) { quit(vine) }
         :kill_in(desk) => if copies[desk].take() is some(vine) { vine.signal(:kill) }
-        :back_up => backup = saved_vine()
+        :back_up => if read_file_bytes("pot/vine.pot") is some(saved) { backup = saved }
         :restore(is_spare) => {
           // It's the owner who replaces this file, and not the program.
           write_file(if is_spare { "pot/vine.spare" } else { "pot/vine.pot" }, backup)
           continue
         }
-        :replace_folder => replace_folder_with_a_copy("old-{step}")
+        :replace_folder => if io.exists("pot") { replace_folder_with_a_copy("old-{step}") }
+        :delete_folder => {
+          io.remove_tree("pot")
+          continue
+        }
       }
 
       expect in_folder().has_all(precious)
