@@ -61,7 +61,10 @@
   while a tip, a stake or a piece is chosen. If it hasn't had its time by quitting, it's printed.
 - What the owner does is saved at once. If the disk won't take it, the program says so and keeps
   trying. If it still won't when they quit, the program fails, and the last good save stands.
-- A vine can be open in one terminal at a time.
+- A vine can be open in one terminal at a time. If its folder is deleted or replaced meanwhile, the next
+  save makes it again if need be, and locks it. If it can't be made, that's a failed save.
+- Until that save, a second copy can get in. For as long as that one is open, each of the first copy's
+  saves is a new `earlier-….pot`, and is announced as above. Afterward it saves as usual.
 - The file holds the vine of a week ago and the events since, so a release that changes how it grows
   also regrows its last week.
 

@@ -56,6 +56,10 @@ keeps another one somewhere else. If `vine.pot` there is ever damaged, the progr
 vine, if you put back a backup, and a notice then names the file. Files from earlier releases
 still open, but a release from before `u` can't open one that this has saved.
 
+If the folder is deleted or replaced while the vine is open, the next save makes it again, or takes it
+over. If a second terminal has opened it by then, what you do in each is kept, in `vine.pot` or in an
+`earlier-….pot`, and the program says which file it set aside.
+
 ## Pruning
 With the shears (✂) in hand, all that would fall is marked: `×` for stem, `♤` for leaves and `~` for
 tendrils. The status line counts it.
@@ -149,13 +153,18 @@ Replaying:
   doesn't rewrite earlier ones, and nothing under a week old is forgotten. The replay's pace, and that
   it plays to the end, are only tested.
 
+Saving:
+- The vine is read, and `vine.pot` and its spare are replaced, only after a check that this copy has their
+  folder locked. Each save checks again. That the check is right is only tested.
+
 Checked whenever a file is read: its checksum, and that its stems are joined and clear of shelves.
 
 Also only tested:
 - Light, shade and weather, circling, winding and sagging, which shoots are fed and when they stop,
   when leaves fall, the size at which the vine levels off, and the picture.
 - That the vine survives a damaged or unreadable file, a power cut during a save or a rescue, a full
-  disk, a signal and a second copy of the program, and that files from earlier releases still open.
+  disk, a signal, a second copy of the program and a folder that's deleted or replaced, and that files
+  from earlier releases still open.
 - That a vine that's never cut grows as it did before the shears, and that one cut back hard regrows.
 - That a vine whose cuts aren't taken back grows as it did before `u`.
 - That a save destroys neither another vine, nor a save of the same one that it didn't grow from.

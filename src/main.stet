@@ -12,6 +12,7 @@ import extra/term_ui as ui
 import extra/tui
 import ./app { App }
 import ./diary { Diary }
+import ./lock { Lock }
 import ./picture
 import ./plant { Plant }
 import ./pot { Ledger, Pot }
@@ -72,17 +73,15 @@ fn home_folder(chosen: cli.File?) -> Path {
   } else fail Failure { message: "HOME isn't set, so say where to keep the vine with --home" }
 }
 
-// Two copies of the program would each save over what was done in the other.
-fn lock_home(home: Path) -> io.Lock {
-  {
-    io.make_folders(home)
-    io.lock("{home}/", 0s)
-  } catch e {
-    if e.reason is :busy {
-      fail Failure { message: "this vine is already open in another terminal" }
-    }
+fn lock_home(home: Path) {
+  claim if succeeds { lock.hold(home) returned true }
 
+  is_held = lock.hold(home) catch e {
     fail Failure { message: "can't open the vine's folder: {e}" }
+  }
+
+  if not is_held {
+    fail Failure { message: "this vine is already open in another terminal" }
   }
 }
 
@@ -130,7 +129,16 @@ fn plant_cutting(take drawn: Room) -> Pot {
 }
 
 fn save(home: Path, utc_offset: Int, edit app: App) {
-  pot.save(home, utc_offset, app.diary, edit app.ledger) catch e {
+  // The vine's files are replaced only if this copy has just found that it has their folder locked.
+  claim before pot.save(folder, _, _, _) { last lock.hold(folder) returned true }
+
+  {
+    if lock.hold(home) {
+      pot.save(home, utc_offset, app.diary, edit app.ledger)
+    } else {
+      pot.save_aside(home, utc_offset, app.diary, edit app.ledger)
+    }
+  } catch e {
     fail Failure { message: "can't save the vine: {e}" }
   }
 
@@ -188,7 +196,7 @@ fn run(options: Options) -> ui.Ending {
   }
 
   home = home_folder(options.home)
-  _lock = lock_home(home)
+  lock_home(home)
   var ledger = Ledger()
   (Pot { utc_offset, diary }, notice) = find_or_plant(home, options.room, edit ledger)
   var app = App.new(diary, notice)
@@ -201,7 +209,10 @@ fn run(options: Options) -> ui.Ending {
 
 fn main() -> u8 {
   options = cli.read<Options>("vine") catch e { return cli.report(e) }
-  ending = run(options) catch e { return io.report(1, "vine: {e.message}") }
+  ending = with Lock = lock.Holder() {
+    run(options) catch e { return io.report(1, "vine: {e.message}") }
+  }
+
   match ending {
     :quit => 0
     :interrupted => 130  // as a shell reports Ctrl-C

@@ -108,6 +108,14 @@ pub fn save(folder: Path, utc_offset: Int, diary: Diary, edit ledger: Ledger) {
   }
 }
 
+// Saves the vine as an earlier one, and leaves the two files to the copy that has the folder.
+pub fn save_aside(folder: Path, utc_offset: Int, diary: Diary, edit ledger: Ledger) {
+  contents = encode(utc_offset, diary)
+  ledger.note_own(contents)
+  name = keep(folder, "earlier", contents)
+  ledger.news.push_unique("Another terminal has the folder, so this vine was kept as {name}.")
+}
+
 // Saves the contents under a name that comes from them, so keeping them twice makes one file. It
 // passes over a name that has something else, and returns the one that it used.
 fn keep(folder: Path, label: Str, contents: [u8]) -> Text {
