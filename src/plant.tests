@@ -502,3 +502,80 @@ test "in any room, cuts can be taken back again and again, unless the stump has 
     }
   }
 }
+
+// How many pieces of stem went through something solid between these two, if none has died back.
+// This follows points of each piece along their way, and uses none of the vine's own checks.
+fn crossings(before: Plant, now: Plant) -> Int {
+  (was, nodes) = (before.vine.nodes, now.vine.nodes)
+  List.filled_by(was.size, index => index).count(index => {
+    parent = was[index].parent
+    (was[index].at, was[parent].at) != (nodes[index].at, nodes[parent].at) and any moment in 1..16 {
+      any along in 0..=16 {
+        not now.vine.room.is_open(
+          sixteenths(
+            sixteenths(was[parent].at, nodes[parent].at, moment),
+            sixteenths(was[index].at, nodes[index].at, moment),
+            along,
+          ).cell()
+        )
+      }
+    }
+  })
+}
+
+fn sixteenths(from: Point, to: Point, count: Int) -> Point {
+  Point { x: from.x + (to.x - from.x) * count / 16, y: from.y + (to.y - from.y) * count / 16 }
+}
+
+// A large room with thirteen tall stakes, and a short shelf below the window.
+fn hall() -> Text {
+  var rows = List.filled(50, List.filled(160, u8(' ')))
+  for row in 1..=5 {
+    for column in 135..=154 { rows[row][column] = ':' }
+  }
+
+  for row in 7..=48 {
+    for column in 20..=140 by 10 { rows[row][column] = '!' }
+  }
+
+  for column in 145..=149 { rows[19][column] = '=' }
+  rows[48][18] = '@'
+  rows[49] = List.filled(160, u8('='))
+  rows.join("\n").utf8_lossy()
+}
+
+test "a long stem that has lost its stakes sinks until a shelf is in its way, and no farther" {
+  set_time_limit(120s)
+
+  // Each would cross the shelf in the tick after this one. The checksums are the last release's.
+  (seed, last_clear, checksum) =
+    each((187, 10_218, 1_160_801_591), (200, 10_219, 2_983_321_126), (854, 10_222, 3_416_207_530))
+  var plant = Plant.new(room.parse(hall()), seed, 132)
+  live(edit plant, 10_212 - 132)
+  for stake in 0..13 { plant.move_stake(stake, Cell { column: 0, row: 48 }) }
+  while plant.tick < last_clear + 1 + ticks.day {
+    if plant.tick == last_clear { expect helpers.checksum(plant) == checksum }
+    before = plant.aged()
+    plant.live_one_tick()
+    expect crossings(before, plant) == 0
+  }
+}
+
+test "a branch isn't drawn through a shelf to meet a stump that has sagged past it" {
+  // The stem is held out by its end, in column 132, with a shelf three rows below that.
+  var sketch = Sketch()
+  has_shelf = each(true, false)
+  shelf = " ".repeat(131) + if has_shelf { "=====" } else { "     " }
+  sketch.vine.room = room.parse(":" + "\n".repeat(10) + "  @\n\n\n{shelf}" + "\n".repeat(15))
+  sketch.add_stem(0, geometry.right, 130)
+  sketch.add_leaves([1, 2])
+  sketch.vine.nodes[130].hold = sketch.vine.nodes[130].at
+  var plant = sketch.plant()
+  plant.cut(128)
+  live(edit plant, 11)
+  sagged = plant
+  plant.take_back()
+  expect sagged.vine.nodes[127].at.cell().row > 15
+  expect (plant == sagged) == has_shelf
+  expect has_shelf or plant.vine.nodes[130].at.cell().row > 15
+}
