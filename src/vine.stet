@@ -3,6 +3,7 @@
 import bytes { Bytes }
 import ./geometry { Cell, Point, cell_height, cell_width, dot, toward, up }
 import ./room { Room }
+import ./sweep { Span, stays_clear }
 
 // How far each node is from its parent.
 pub const stem_length = 2 * dot
@@ -49,6 +50,15 @@ pub type Vine { pub readonly room: Room, pub readonly nodes: List<Node>, pub rea
     @nodes[index].parent < index
       and can_join(@room, @nodes[@nodes[index].parent].at, @nodes[index].at)
   }
+  // Nor does a piece go through anything on its way. The three methods that renumber the nodes have
+  // claims of their own for that.
+  claim every method except [wither, cut, rejoin] {
+    old @nodes.size <= @nodes.size and every index, was in old @nodes {
+      if index > 0 {
+        stays_clear(@room, span(old @nodes, was), span(@nodes, @nodes[index]))
+      }
+    }
+  }
   // The stems are always checked against the room that the vine was planted in.
   claim every method { @room == old @room }
   // Whatever is added is paid for from the store, which only `gather` fills. `rejoin` just gives
@@ -81,6 +91,9 @@ pub Vine is StandIn {
     Vine { room, nodes, stored }
   }
 }
+
+// The piece of stem that ends at a node.
+fn span(nodes: [Node], node: Node) -> Span { Span { from: nodes[node.parent].at, to: node.at } }
 
 pub spec fn leaves_on(nodes: [Node]) -> Int { nodes.count(node => node.leaf is not none) }
 
@@ -365,6 +378,11 @@ pub fn Vine.wither(edit self, gone: Size) -> Bool {
   claim result == old (@nodes[gone].leaf is none and not @nodes.any(node => node.parent == gone))
   claim if not result { self == old self }
   claim @leaf_count() == old @leaf_count()
+  claim if result {
+    every index, node in @nodes {
+      node.at == (old @nodes)[if index < gone { index } else { index + 1 }].at
+    }
+  }
 
   if @nodes[gone].leaf is not none or @nodes.any(node => node.parent == gone) { return false }
   _ = @nodes.remove(gone)
@@ -546,7 +564,7 @@ spec fn are_kept(before: [Node], places: [Size], now: [Node]) -> Bool {
 }
 
 // Each of the offcut's first nodes that fell is in `now`, as it was and joined to the same parent.
-// It has moved only if it couldn't be joined where it was.
+// It has moved only if it couldn't be joined where it was, and then not through anything solid.
 spec fn are_back(room: Room, offcut: Offcut, places: [Size?], now: [Node]) -> Bool {
   every index in 1..places.size {
     if offcut.places.get(index) is some(none) {
@@ -557,6 +575,12 @@ spec fn are_back(room: Room, offcut: Offcut, places: [Size?], now: [Node]) -> Bo
         and places.get(was.parent) == some(some(node.parent))
         and was == Node { ..node, parent: was.parent, at: was.at }
         and (node.at == was.at or not can_join(room, parent.at, was.at))
+        and offcut.nodes.get(was.parent) is some(base)
+        and stays_clear(
+          room,
+          Span { from: base.at, to: was.at },
+          Span { from: parent.at, to: node.at },
+        )
     }
   }
 }
