@@ -10,7 +10,7 @@
 1. My vine, pruned or not, grows the same whether I leave the program open or it catches up later.
 2. New growth never costs more energy than the leaves have stored, and cutting never gains any,
    even if the cut is taken back.
-3. A stem never passes through a shelf.
+3. No stem passes through anything solid, either where it lies or on its way there.
 4. Every living leaf stays connected to the root, after a cut or its taking back too.
 5. A replay shows what really happened, and watching it changes nothing.
 6. I never lose my vine, or what I did to it, to a crash, a damaged file or a second copy of the
@@ -32,6 +32,9 @@
 - Tips in bright, uncrowded places are fed first. A tip stops if it goes unfed for two days, enters a
   thicket, trails for long with nothing to hold, or gets too far from the root.
 - Only a stem's loose end sags. A span that's held at both ends keeps its shape.
+- A stem that moves is taken to go straight to its new place. If any of it would meet something solid
+  in a tick's sagging, even at a corner, that loose end stays where it is. A very long stem falls by
+  rows at a time, so it can stop that far above a shelf.
 - A leaf lasts from 8 days in the dark to three weeks in full sun, and yellows on its last day. The
   last two never fall. A stem with no leaf or tip at its end dies back.
 - The larger the vine, the less it can gather, so it levels off after a month. In the built-in room
@@ -66,7 +69,8 @@
 - Until that save, a second copy can get in. For as long as that one is open, each of the first copy's
   saves is a new `earlier-….pot`, and is announced as above. Afterward it saves as usual.
 - The file holds the vine of a week ago and the events since, so a release that changes how it grows
-  also regrows its last week.
+  also regrows its last week. So does a vine from an earlier release whose stem crossed something solid
+  in that week, from then on. A pinch or a cut since then may fall on another tip or piece.
 
 ### The shears
 - They're taken up at the tip that `p` would offer first, or at the root if there's none, but not
@@ -110,7 +114,8 @@
 - If a stake has moved meanwhile, the branch lets go of where it was, and takes hold if it touches it.
 - If the stump's last piece has died back, it comes back too, with no leaf, and is counted.
 - If the stump has sagged out of reach, the branch's first pieces are drawn after it, each no farther
-  than it takes to join them. If that would put one through something solid, `u` is refused.
+  than it takes to join them. If that would put one into something solid, or draw it through, `u` is
+  refused.
 - A notice counts what came back, and the shears stay in their cell with nothing chosen. If `u` is
   refused, a notice says why, and the shears keep their piece. It says "too late" while the cut is in
   the week's replay, and after that, that there's no cut to take back.

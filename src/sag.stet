@@ -11,8 +11,9 @@ const strength = longest_reach * (longest_reach + 1) / 2 * stem_length
 // A joint that's bent this far bends no more, so a heavy stem makes an arch and not a kink.
 const sharpest_bend = 30 * degree
 
-// The turn that moves the end of one piece of stem by half a dot. A stem falls no faster than that
-// in a tick, so it touches a shelf, and takes hold, before it could be pushed into it.
+// The turn that moves the end of one piece of stem by half a dot. Most stems fall no faster than
+// that in a tick, so they touch a shelf and take hold. But each joint that gives turns by at least
+// one unit, so a very long stem can fall by rows. It stops short if a shelf is in the way.
 const fastest_turn = 14 * degree
 
 // What a node carries, including itself. It's braced if any of that is holding on to something.

@@ -170,6 +170,11 @@ pub fn can_join(room: Room, from: Point, to: Point) -> Bool {
     and room.is_open(Point { x: to.x, y: from.y }.cell())
 }
 
+// Whether a piece can lie in a new place, and can get there.
+fn can_move(room: Room, was: Span, now: Span) -> Bool {
+  can_join(room, now.from, now.to) and sweep.is_clear(room, was, now)
+}
+
 // No point of any stem is in a shelf, or in anything else that's solid, or outside the room.
 pub proof fn stems_miss_shelves(vine: Vine, index: Int, point: Point) {
   require 1 <= index < vine.nodes.size
@@ -337,7 +342,7 @@ pub fn Vine.set_hold(edit self, index: Size, hold: Point?) {
 pub data Pose { at: Point, heading: Int }
 
 // Moves each node to its pose. Returns false, and moves nothing, if that would uproot the vine,
-// tear a stem or put one through a shelf.
+// tear a stem, or take one into a shelf or through it.
 pub fn Vine.bend(edit self, poses: [Pose]) -> Bool {
   require poses.size == @nodes.size
   claim if result {
@@ -350,11 +355,15 @@ pub fn Vine.bend(edit self, poses: [Pose]) -> Bool {
   for index in 1..@nodes.size {
     invariant every done in 1..index {
       can_join(@room, poses[@nodes[done].parent].at, poses[done].at)
+        and stays_clear(@room, span(@nodes, @nodes[done]), Span {
+          from: poses[@nodes[done].parent].at,
+          to: poses[done].at,
+        })
     }
 
-    parent = @nodes[index].parent
-    has_moved = poses[index].at != @nodes[index].at or poses[parent].at != @nodes[parent].at
-    if has_moved and not can_join(@room, poses[parent].at, poses[index].at) { return false }
+    was = span(@nodes, @nodes[index])
+    now = Span { from: poses[@nodes[index].parent].at, to: poses[index].at }
+    if now != was and not can_move(@room, was, now) { return false }
   }
 
   for index, edit node in @nodes {
@@ -649,7 +658,10 @@ fn Vine.with_branch(self, offcut: Offcut) -> (List<Node>, Places)? {
       // The stump's end may have died back since, and the branch can't do without it.
       parent = former[was.parent] else panic("a stem dies back by just a piece in an hour")
       at = within_reach(nodes[parent].at, was.at)
-      if not can_join(@room, nodes[parent].at, at) { return none }
+      if not can_move(@room, span(offcut.nodes, was), Span { from: nodes[parent].at, to: at }) {
+        return none
+      }
+
       former.push(nodes.size)
       nodes.push(Node { ..was, parent, at, leaf: if fell { was.leaf } else { none } })
     } else {
