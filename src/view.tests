@@ -885,3 +885,12 @@ test "news of a kept save hides neither a notice nor the shears' counts, and no 
 
   expect desk.wait(5s).contains("energy") and desk.app.ledger.news.is_empty()
 }
+
+test "a notice that's repeated has five seconds from the second key" {
+  var desk = Desk()
+  _ = desk.press("u")
+  _ = desk.wait(4500ms)
+  _ = desk.press("u")
+  expect desk.wait(4500ms).contains("There's no cut to take back.")
+  expect not desk.wait(1s).contains("There's no cut")
+}
