@@ -894,3 +894,33 @@ test "a notice that's repeated has five seconds from the second key" {
   expect desk.wait(4500ms).contains("There's no cut to take back.")
   expect not desk.wait(1s).contains("There's no cut")
 }
+
+// With no tip, and a stake that stands on the shelf, many keys have only a notice for an
+// answer, and give it again and again.
+fn cramped() -> Plant {
+  stake = room.Stake { foot: Cell { column: 30, row: 10 }, height: 3 }
+  Sketch { ..shelved(), tips: [], stakes: [stake] }.plant()
+}
+
+const gestures: List<Text> = ["u", "p", "sj\r", "\r", "s\r", "cLLL\r", "\x1b"]
+
+test "whatever was showing, a key's notice stays for five seconds from that key" {
+  var desk = desk_with(cramped())
+  for pause in [1s, each(100ms, 4900ms)] {
+    _ = desk.press(each(gestures))
+    _ = desk.wait(pause)
+  }
+
+  last = each(gestures)
+
+  // What the keys bring about is seen on a second desk, which has no notice to begin with.
+  var blank = Desk { app: copy desk.app, session: ui.Session.new((80, 24)), tick: desk.tick }
+  blank.app.clear_notice()
+  _ = blank.screen()
+  _ = blank.press(last)
+  notice = copy blank.app.notice
+  if notice.is_empty() { return }
+
+  _ = desk.press(last)
+  expect desk.wait(4999ms).contains(notice) and not desk.wait(1ms).contains(notice)
+}
