@@ -44,8 +44,8 @@
 - A vine that's less than a week old has a shorter replay, at the same speed.
 - A long absence is made up on the screen, a week at a time, and without asking, however long it
   is. Pinching, cutting, `u`, putting a stake down and replaying do nothing until that's over.
-- A notice stays for five seconds, or until a key replaces it. It waits its turn while the program
-  is catching up or can't save.
+- A notice stays for five seconds from the key that caused it, even if the same words were showing, or
+  until a key replaces it. It waits its turn while the program is catching up or can't save.
 - If the clock goes back, the vine waits for it. What the owner does meanwhile still takes effect.
 - A vine stays in the room where it was planted, even if the drawing's file changes. `--room` with a
   different drawing is refused.

@@ -37,6 +37,8 @@ pub type App {
   pub looking_at: Cell? = none,
   // What came of the last key.
   pub readonly notice: Text = "",
+  // This tells a notice from the one before, which may have had the same words.
+  pub readonly notice_number: Int = 0,
   // How many ticks the vine is behind the clock. It's negative if the clock has been put back.
   pub readonly lag: Int = 0,
   // The tick that was last saved, or none if there's something to save that wouldn't grow again by
@@ -109,7 +111,12 @@ pub fn App.mark_saved(edit self) { (@saved_tick, @save_failed) = (@diary.now.tic
 
 pub fn App.mark_save_failed(edit self) { @save_failed = true }
 
-pub fn App.finish(edit self, notice: Str = "") { (@mode, @notice) = (:watching, notice) }
+pub fn App.finish(edit self, notice: Str = "") {
+  @mode = :watching
+  @say(notice)
+}
+
+fn App.say(edit self, notice: Str) { (@notice, @notice_number) = (notice, @notice_number + 1) }
 
 pub fn App.clear_notice(edit self) { @notice = "" }
 
@@ -192,7 +199,7 @@ pub fn App.confirm(edit self, tick: Int) {
     :carrying(index, stake) => if @diary.now.vine.room.fits(stake) {
       @tend(:move_stake(index, stake.foot), "The stake is in place.")
     } else {
-      @notice = "The stake doesn't fit there."
+      @say("The stake doesn't fit there.")
     }
   }
 }
@@ -265,14 +272,12 @@ pub fn App.take_back(edit self, tick: Int) {
   was_behind = @lag > 0
   @keep_up(tick)
   if was_behind or @lag > 0 { return }
-  if not @diary.now.can_take_back() {
-    @notice = why_not_taken_back(@diary)
-    return
-  }
+  if not @diary.now.can_take_back() { return @say(why_not_taken_back(@diary)) }
 
   before = @diary.now
   @diary.record(:care(:take_back))
-  (@saved_tick, @notice) = (none, "{gains(before, @diary.now)} came back.")
+  @saved_tick = none
+  @say("{gains(before, @diary.now)} came back.")
   if @mode is :pruning(held) { @mode = :pruning(Shears { cell: held.cell, piece: none }) }
 }
 

@@ -24,7 +24,7 @@ pub fn show(edit app: App, tick: Int, progress: Int) {
   if ui.every("beat", if app.lag > 0 { frame_time } else { idle_frame_time }) { app.keep_up(tick) }
 
   // A notice's time runs only while nothing more urgent has taken its place.
-  if status(app) == notice_line(app) and ui.after("notice {app.notice}", notice_time) {
+  if status(app) == notice_line(app) and ui.after("notice {app.notice_number}", notice_time) {
     app.clear_notice()
   }
 

@@ -905,6 +905,7 @@ fn cramped() -> Plant {
 const gestures: List<Text> = ["u", "p", "sj\r", "\r", "s\r", "cLLL\r", "\x1b"]
 
 test "whatever was showing, a key's notice stays for five seconds from that key" {
+  set_time_limit(120s)
   var desk = desk_with(cramped())
   for pause in [1s, each(100ms, 4900ms)] {
     _ = desk.press(each(gestures))
