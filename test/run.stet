@@ -2,6 +2,7 @@
 //
 // Keep this to starting, a key or two and quitting. Test whole screens with a ui.Session.
 import exec
+import io
 import net
 import settings
 import tasks
@@ -34,9 +35,13 @@ fn main() {
   wait_for(terminal, edit screen, "enter cut")
   terminal.add("u".bytes)
   wait_for(terminal, edit screen, "no cut to take back")
+
+  // The last save has to make the folder again, within the limits that a built program has.
+  io.remove_tree("state/vine")
   terminal.add("q".bytes)
 
   // Read to the end, since it can't end while the terminal's buffer is full.
   while tasks.limit_waits(10s, () => terminal.next()) is not none {}
   if not exec.wait_for_end(child) is :exited(0) { panic("it didn't end cleanly") }
+  if not io.exists("state/vine/vine.pot") { panic("the vine wasn't saved") }
 }
