@@ -1,15 +1,14 @@
 # Notes
 
 ## Open questions
-- What should `u` do if the stump has sagged or died back since the cut? That happens to about 4 cuts
-  in 100 within the hour. The branch can't then be just where it was, with the rest as it is now,
-  without breaking rule 3 or 4. For now it's joined on again if it can be, as "Taking a cut back" says.
-  The other choice is to refuse them all.
+- Should `u` be refused if the branch could lie clear of a shelf, but only by being drawn through it?
+  For now it is, by rule 3. It takes a stump that has sunk past a shelf within the hour, which didn't
+  happen in 86,000 cuts in the built-in room.
 
 ## Rules that must always hold
 1. My vine, pruned or not, grows the same whether I leave the program open or it catches up later.
-2. New growth never costs more energy than the leaves have stored, and cutting never gains any,
-   even if the cut is taken back.
+2. New growth never costs more energy than the leaves have stored. A cut adds no energy, and `u` gives
+   back just what the cut took. The smaller vine may gather more in between, and keeps it.
 3. No stem passes through anything solid, either where it lies or on its way there.
 4. Every living leaf stays connected to the root, after a cut or its taking back too.
 5. A replay shows what really happened, and watching it changes nothing.
@@ -35,8 +34,9 @@
 - A stem that moves is taken to go straight to its new place. If any of it would meet something solid
   in a tick's sagging, even at a corner, that loose end stays where it is. A very long stem falls by
   rows at a time, so it can stop that far above a shelf.
-- A leaf lasts from 8 days in the dark to three weeks in full sun, and yellows on its last day. The
-  last two never fall. A stem with no leaf or tip at its end dies back.
+- A leaf lasts from 8 days in the dark to three weeks in full sun. It yellows when it has less than a
+  day left in its present light. It may green again if it gets more, or fall sooner if it gets less.
+- The last two leaves never fall. A stem with no leaf or tip at its end dies back.
 - The larger the vine, the less it can gather, so it levels off after a month. In the built-in room
   that's at about 590 pieces of stem, and it wanders between about 400 and 750.
 - Pinching a bud that hasn't grown yet removes it, and wakes no others.
@@ -48,7 +48,8 @@
   until a key replaces it. It waits its turn while the program is catching up or can't save.
 - If the clock goes back, the vine waits for it. What the owner does meanwhile still takes effect.
 - A vine stays in the room where it was planted, even if the drawing's file changes. `--room` with a
-  different drawing is refused.
+  different drawing is refused. Two drawings are the same room only if their text is the same, line
+  endings included.
 - A missing `vine.pot` means "start again". A new vine is planted without a question or a notice,
   and the spare isn't used, but it's kept as `earlier-….pot`.
 - Every save writes the spare and then the file. Both are in one folder, so they don't outlast the
@@ -103,8 +104,9 @@
   weeks later.
 
 ### Taking a cut back
-- `u` takes back the last cut, once and without asking, until the vine is twelve ticks older. So a cut
-  at 22:04 can be taken back until 23:00. Quitting in between makes no difference.
+- `u` takes back the last cut, once and without asking, until the vine is twelve ticks older, which is
+  55 to 60 minutes. So a cut at 22:04 can be taken back until 23:00. Quitting in between makes no
+  difference.
 - The branch comes back where it was, with its leaves, tips and tendrils, as old as if they had stayed
   on. It doesn't make up the growth that it missed, and a leaf whose time ran out falls on the next
   hour. The store gets back what the cut took, and the rest of the vine stays as it is.
@@ -112,6 +114,8 @@
 - A cut that's taken back before the next tick, with nothing done in between, leaves no trace in how
   the vine grows.
 - If a stake has moved meanwhile, the branch lets go of where it was, and takes hold if it touches it.
+- A branch is joined on again to a stump that has sagged or died back, and `u` is refused if something
+  solid is in the way.
 - If the stump's last piece has died back, it comes back too, with no leaf, and is counted.
 - If the stump has sagged out of reach, the branch's first pieces are drawn after it, each no farther
   than it takes to join them. If that would put one into something solid, or draw it through, `u` is

@@ -33,7 +33,9 @@ program is open. A new vine comes three days old, and gets to the window in abou
 Build it with `stet build`, and then:
 
     tmp/main                  # plants a vine the first time, and shows it
-    tmp/main --preview 14     # prints how a new vine might look in 14 days, and saves nothing
+    tmp/main --preview 14     # prints how a vine might look 14 days after planting, and saves nothing
+
+A preview counts its days from planting, so a new vine is like a preview of three days.
 
 It's best in a terminal of at least 80 by 24, with a font that has braille.
 
@@ -42,7 +44,7 @@ It's best in a terminal of at least 80 by 24, with a font that has braille.
 | `p` | Choose a tip with the arrows, and Enter pinches it. Two buds wake behind it. |
 | `s` | Pick up a stake (again for the next), carry it with the arrows, and Enter puts it down. |
 | `c` | Take up the shears, to cut a branch off or the whole vine back. |
-| `u` | Take back the last cut, within an hour of making it. |
+| `u` | Take back the last cut. You have 55 to 60 minutes. |
 | `r` | Replay the last week in a minute. Space pauses. |
 | Arrows or `hjkl` | Look around, if the room is larger than the screen. |
 | Esc | Cancel, or leave the replay. |
@@ -76,9 +78,10 @@ tendrils. The status line counts it.
 The leaves that fall take their share of the energy, and two have to stay. Unless the cut is at a fork,
 two buds wake on the stump.
 
-Until the vine is an hour older, `u` takes the last cut back, even if you've quit in between. The
+For 55 to 60 minutes, `u` takes the last cut back, even if you've quit in between. The
 branch and its share of the energy return, its buds go, and the rest stays as it is. If the stump has
-sagged meanwhile, the branch bends to meet it. Very rarely a shelf is then in the way, and `u` says so.
+sagged or died back meanwhile, the branch is joined on again. Very rarely something solid is then in the
+way, and `u` is refused and says so.
 
 ## Drawing your own room
     cp rooms/study.txt mine.txt              # and edit it
@@ -157,8 +160,9 @@ Replaying:
   it plays to the end, are only tested.
 
 Saving:
-- The vine is read, and `vine.pot` and its spare are replaced, only after a check that this copy has their
-  folder locked. Each save checks again. That the check is right is only tested.
+- The vine is read only after a check that this copy has its folder locked, and each ordinary save needs
+  a fresh one. That the check is right, that a copy without the lock leaves `vine.pot` and its spare
+  alone, and what a save keeps are only tested.
 
 Checked whenever a file is read: its checksum, and that its stems are joined and clear of shelves.
 
