@@ -148,8 +148,13 @@ proof fn mix_of_mixes_is_between(a: Int, b: Int, c: Int, d: Int, moment: Int, al
     <= mix(mix(a, c, moment), mix(b, d, moment), along)
     <= max(max(a, b), max(c, d)) * whole * whole
 
+  // One end stays between its two places,
   mix_is_between(a, c, moment)
+
+  // and so does the other,
   mix_is_between(b, d, moment)
+
+  // and the point is between the ends.
   mix_is_between(mix(a, c, moment), mix(b, d, moment), along)
 }
 
@@ -169,7 +174,10 @@ proof fn stays_within(was: Span, now: Span) {
       }
     }
   } by {
+    // The point is within the box's columns,
     mix_of_mixes_is_between(was.from.x, was.to.x, now.from.x, now.to.x, moment, along)
+
+    // and its rows.
     mix_of_mixes_is_between(was.from.y, was.to.y, now.from.y, now.to.y, moment, along)
   }
 }
@@ -188,6 +196,7 @@ proof fn parted_is_outside(way: Point, start: Span, end: Span, moment: Int, alon
   prove point.0 * way.x + point.1 * way.y == mix(mix(a, c, moment), mix(b, d, moment), along)
 }
 
+// A moment in a slice of the move is a moment of that slice's own short move.
 proof fn parted_slice_avoids(
   cell: Cell,
   was: Span,
