@@ -114,8 +114,9 @@ Growing:
   and a branch's return are checked first, and don't happen if they would break this rule or the next.
   The room never changes. Reading from the drawing what's solid is only tested.
 - Nor does a stem meet any of those on its way, as it sags or as its branch is put back. The proof follows
-  every millionth of each piece through every millionth of a straight move. That a stem isn't stopped
-  when nothing is in its way is only tested.
+  every millionth of each piece through every millionth of a straight move. It leaves out the return of
+  a stump that had died back, though that gets the same check. That a stem isn't stopped when nothing is
+  in its way is only tested.
 - Unbroken stem leads from every leaf to the root, and the last two leaves never fall. Both hold
   after a cut too, and after it's taken back.
 - In each tick, all new stem and leaves are paid for from what was stored and what the leaves gather in
