@@ -1,41 +1,19 @@
 // These tests run the real main on a simulated machine, so waiting takes no time.
 import crc
 import ./geometry
+import ./machine {
+  care_in, files_named, has_named_all_kept, has_pinch, make_a_cut, open, pinch, press, quit,
+  refuses, saved_vine, screen, shows, stake_has_moved, start, tend_a_vine,
+}
 import server/scenarios {
   CommandResult, HostProcess, becomes_true, move_clock, power_loss, read_file, read_file_bytes,
   remove_file, run_command, set_disk_fault, start_command, write_file,
 }
 
-fn screen(copy_of_vine: HostProcess) -> Text {
-  var pane = tui.Pane.new(80, 24, 0)
-  _ = pane.push(copy_of_vine.terminal_output().bytes)
-  pane.frame(0).text()
-}
-
-fn shows(vine: HostProcess, text: Str) -> Bool {
-  becomes_true(10s, () => screen(vine).contains(text))
-}
-
-fn open(arguments: Str = "--home pot") -> HostProcess {
-  vine = start_command(arguments, has_terminal: true)
-  expect shows(vine, "energy")
-  vine
-}
-
-fn quit(vine: HostProcess) {
-  vine.type_text("q")
-  expect vine.wait_for_exit(10s) == 0
-}
-
-fn refuses(arguments: Str, reason: Str) -> Bool {
-  result = run_command(arguments, has_terminal: true)
-  result.exit_code == 1 and (result.stdout + result.stderr).contains(reason)
-}
-
 test "a vine that was closed catches up to one that stayed open" with scenarios {
   scenarios.run(main, autostart: false, () => {
     quit(open())
-    write_file("twin/vine.pot", read_file_bytes("pot/vine.pot") else panic("it wasn't saved"))
+    write_file("twin/vine.pot", saved_vine())
     watched = open()
     for _ in 0..20 {
       move_clock(12h)
@@ -66,31 +44,6 @@ test "a damaged file that has no spare is left alone" with scenarios {
   })
 }
 
-// Plants a vine, moves its second stake and quits. Returns what was saved.
-fn tend_a_vine() -> List<u8> {
-  vine = open()
-  vine.type_text("sskll\r")
-  expect shows(vine, "in place")
-  quit(vine)
-  read_file_bytes("pot/vine.pot") else panic("it wasn't saved")
-}
-
-fn stake_has_moved(vine: HostProcess) -> Bool {
-  screen(vine).lines()[20].char_list()[46..49] == [' ', ' ', '┃']
-}
-
-// The contents of the files in the vine's folder whose names start this way.
-fn files_named(start: Str) -> List<List<u8>> {
-  scenarios.main_host()
-    .edit_disk(
-      (edit disk) => disk.files.filter_map((path, contents) => if path.contains("pot/{start}") {
-        copy contents
-      } else {
-        none
-      })
-    )
-}
-
 type Damage = flipped_bit | cut_short | emptied | zeroed
 
 fn damaged(contents: [u8], damage: Damage) -> List<u8> {
@@ -108,7 +61,7 @@ test "a damaged file loses nothing, and is mended from its spare" with scenarios
     saved = tend_a_vine()
     broken = damaged(saved, each(Damage.all))
     write_file("pot/vine.pot", broken)
-    vine = start_command("--home pot", has_terminal: true)
+    vine = start()
     expect shows(vine, "its spare was used") and stake_has_moved(vine)
     expect becomes_true(1s, () => files_named("vine.") == [saved, saved])
     expect files_named("damaged-") == [broken]
@@ -119,7 +72,7 @@ test "the owner hears of a rescue, even if the disk is full at first" with scena
   scenarios.run(main, autostart: false, () => {
     write_file("pot/vine.pot", damaged(tend_a_vine(), :cut_short))
     set_disk_fault(:full)
-    vine = start_command("--home pot", has_terminal: true)
+    vine = start()
     expect shows(vine, "Can't save")
     scenarios.wait(6s)
     set_disk_fault(:ok)
@@ -161,7 +114,7 @@ fn swap_back_to_the_first_vine(quits_first: Bool) -> (List<u8>, List<u8>) {
   remove_file("pot/vine.pot")
   vine = open()
   scenarios.wait(1s)
-  second = read_file_bytes("pot/vine.pot") else panic("it wasn't saved")
+  second = saved_vine()
   if quits_first { quit(vine) }
   remove_file("pot/earlier-{crc.crc32(0, first).hex(8)}.pot")
   write_file("pot/vine.pot", first)
@@ -231,8 +184,7 @@ test "what couldn't be saved at the time is saved on the way out, however it end
     vine = open()
     scenarios.wait(1s)
     set_disk_fault(:full)
-    vine.type_text("sskll\r")
-    expect shows(vine, "Can't save")
+    press(vine, "sskll\r", "Can't save")
     set_disk_fault(:ok)
     match each(0..4) {
       0 => vine.type_text("q")
@@ -291,7 +243,7 @@ test "two vines that are planted together aren't twins" with scenarios {
 
 test "of three copies that start together, just one opens the vine" with scenarios {
   scenarios.run(main, autostart: false, () => {
-    copies = List.filled_by(3, _ => start_command("--home pot", has_terminal: true))
+    copies = List.filled_by(3, _ => start())
     scenarios.wait(2s)
     expect copies.count(vine => vine.exit_code() == 1) == 2
     expect copies.count(vine => screen(vine).contains("energy")) == 1
@@ -319,30 +271,19 @@ test "the terminal is put back after q or SIGTERM" with scenarios {
 test "what the owner did survives a power cut" with scenarios {
   scenarios.run(main, autostart: false, () => {
     vine = open()
-    vine.type_text("sskll\r")
-    expect shows(vine, "in place")
-    scenarios.wait(1s)
+    press(vine, "sskll\r", "in place")
     power_loss()
     expect stake_has_moved(open())
   })
 }
 
-// Makes the smallest cut at the most promising tip.
-fn make_a_cut(vine: HostProcess) {
-  vine.type_text("c")
-  expect shows(vine, "would fall")
-  vine.type_text("\r")
-  expect shows(vine, " fell.")
-}
-
 test "a cut outlasts a kill, and the vine catches up to one that was left open" with scenarios {
   scenarios.run(main, autostart: false, () => {
     quit(open())
-    write_file("twin/vine.pot", read_file_bytes("pot/vine.pot") else panic("it wasn't saved"))
-    write_file("uncut/vine.pot", read_file_bytes("pot/vine.pot") else panic("it wasn't saved"))
+    write_file("twin/vine.pot", saved_vine())
+    write_file("uncut/vine.pot", saved_vine())
     (watched, killed) = (open(), open("--home twin"))
     for vine in [watched, killed] { make_a_cut(vine) }
-    scenarios.wait(1s)
     killed.signal(:kill)
     for _ in 0..8 {
       move_clock(6h)
@@ -366,8 +307,7 @@ test "after quitting, a cut can be taken back at 59 minutes, but not at 60" with
     move_clock(away)
     vine = open()
     expect screen(vine).contains("u undo cut") == (away < 1h)
-    vine.type_text("u")
-    expect shows(vine, notice)
+    press(vine, "u", notice)
   })
 }
 
@@ -375,13 +315,11 @@ test "taking a cut back outlasts a kill, and the vine grows as if it were never 
     with scenarios {
   scenarios.run(main, autostart: false, () => {
     quit(open())
-    write_file("uncut/vine.pot", read_file_bytes("pot/vine.pot") else panic("it wasn't saved"))
+    write_file("uncut/vine.pot", saved_vine())
     vine = open()
     make_a_cut(vine)
     scenarios.wait(1s)
-    vine.type_text("u")
-    expect shows(vine, "came back")
-    scenarios.wait(1s)
+    press(vine, "u", "came back")
     vine.signal(:kill)
     move_clock(24h * 14)
     for home in ["pot", "uncut"] { quit(open("--home {home}")) }
@@ -396,8 +334,7 @@ test "Ctrl-C at a large cut's question quits, and cuts nothing" with scenarios {
     vine = open()
 
     // This goes to the room's corner, and from there to just above the root.
-    vine.type_text("c" + "HK".repeat(16) + "LJ".repeat(3) + "\r")
-    expect shows(vine, "(y/n)")
+    press(vine, "c" + "HK".repeat(16) + "LJ".repeat(3) + "\r", "(y/n)")
     vine.type_text("\x03")
     expect vine.wait_for_exit(10s) == 130 and read_file_bytes("pot/vine.pot") == before
   })
@@ -439,7 +376,7 @@ test "a vine keeps the clock that it was planted by, wherever it's opened" with 
   scenarios.run(main, autostart: false, () => {
     travel_to(5)
     quit(open())
-    write_file("twin/vine.pot", read_file_bytes("pot/vine.pot") else panic("it wasn't saved"))
+    write_file("twin/vine.pot", saved_vine())
     move_clock(48h)
     quit(open())
 
@@ -472,36 +409,8 @@ test "a new vine is three days old, however far it is from UTC" with scenarios {
   })
 }
 
-fn press(vine: HostProcess, keys: Str, answer: Str) {
-  vine.type_text(keys)
-  expect shows(vine, answer)
-  scenarios.wait(100ms)
-}
-
-fn pinch(vine: HostProcess) { press(vine, "p\r", "Pinched") }
-
-fn saved_vine() -> List<u8> {
-  read_file_bytes("pot/vine.pot") else panic("it wasn't saved")
-}
-
-// What the owner has done to the vine in this save, which is opened as README.md says.
-fn care_in(contents: [u8]) -> List<diary.Care> {
-  write_file("elsewhere/vine.pot", contents)
-  var ledger = Ledger()
-  :sound(found) = pot.load("elsewhere", edit ledger) else panic("it doesn't open")
-  found.diary.events.filter_map(event => if event is :care(care) { care } else { none })
-}
-
-fn has_pinch(contents: [u8]) -> Bool { care_in(contents).any(care => care is :pinch(_)) }
-
 // All of the saves that the owner could open.
 fn openable() -> List<List<u8>> { files_named("vine.pot") + files_named("earlier-") }
-
-// Whether the screen or the terminal has named every earlier vine in the folder.
-fn has_named_all_kept(vines: [HostProcess]) -> Bool {
-  said = vines.map(vine => screen(vine) + vine.terminal_output() + vine.stderr()).join("\n")
-  io.list_names("pot").all(name => not name.starts_with("earlier-") or said.contains(name))
-}
 
 // mv pot NAME; cp -a NAME pot
 fn replace_folder_with_a_copy(name: Str = "old") {
@@ -538,7 +447,7 @@ test "putting back a backup keeps the newer vine, and says so once" with scenari
     quit(newer)
     write_file("pot/vine.pot", backup)
 
-    restored = start_command("--home pot", has_terminal: true)
+    restored = start()
     expect shows(restored, "Another save was kept") and has_named_all_kept([restored])
     quit(restored)
     expect not has_pinch(saved_vine())
@@ -565,21 +474,21 @@ test "ordinary use leaves no extra files, and a rescue leaves just the damaged o
 
     expect io.list_names("pot") == ["vine.pot", "vine.spare"]
     write_file("pot/vine.pot", damaged(saved_vine(), :flipped_bit))
-    rescued = start_command("--home pot", has_terminal: true)
+    rescued = start()
     expect shows(rescued, "its spare was used")
     quit(rescued)
     expect files_named("damaged-").size == 1 and files_named("").size == 3
   })
 }
 
-type Desk = Size where it < 2
+type TerminalNumber = Size where it < 2
 
 // What an owner with two terminals may do to the program, and to its files.
 type Move =
-  | open_in(Desk)
-  | tend_in(Desk)
-  | quit_in(Desk)
-  | kill_in(Desk)
+  | open_in(TerminalNumber)
+  | tend_in(TerminalNumber)
+  | quit_in(TerminalNumber)
+  | kill_in(TerminalNumber)
   | back_up
   | restore(is_spare: Bool)
   | replace_folder
@@ -608,17 +517,17 @@ test "whatever happens to the folder, all that's done is saved, and no save dest
     for step, move in moves {
       var precious = in_folder()
       match move {
-        :open_in(desk) | :tend_in(desk) if copies[desk] is none => {
-          vine = start_command("--home pot", has_terminal: true)
-          if vine.wait_for_exit(1s) is none { copies[desk] = vine }
+        :open_in(number) | :tend_in(number) if copies[number] is none => {
+          vine = start()
+          if vine.wait_for_exit(1s) is none { copies[number] = vine }
         }
         :open_in(_) => {}
-        :tend_in(desk) => if copies[desk] is some(vine) {
+        :tend_in(number) => if copies[number] is some(vine) {
           precious.add(tend_uniquely(vine, step))
-          expect start_command("--home pot", has_terminal: true).wait_for_exit(1s) == 1
+          expect start().wait_for_exit(1s) == 1
         }
-        :quit_in(desk) => if copies[desk].take() is some(vine) { quit(vine) }
-        :kill_in(desk) => if copies[desk].take() is some(vine) { vine.signal(:kill) }
+        :quit_in(number) => if copies[number].take() is some(vine) { quit(vine) }
+        :kill_in(number) => if copies[number].take() is some(vine) { vine.signal(:kill) }
         :back_up => if read_file_bytes("pot/vine.pot") is some(saved) { backup = saved }
         :restore(is_spare) => {
           // It's the owner who replaces this file, and not the program.
@@ -695,7 +604,7 @@ test "after a save in a folder that was replaced, a second copy is turned away" 
     scenarios.wait(1s)
     replace_folder_with_a_copy()
     pinch(vine)
-    second = start_command("--home pot", has_terminal: true)
+    second = start()
     expect second.wait_for_exit(1s) == 1 and files_named("").size == 2
   })
 }
