@@ -1,5 +1,5 @@
 import ./geometry { down, right }
-import ./helpers { grown, live }
+import ./helpers { cutting, grown, live }
 import ./ticks { week }
 import ./room
 
@@ -18,14 +18,14 @@ test "a leaf falls when its time is up, and not before" {
 }
 
 test "the last two leaves never fall" {
-  var vine = Vine.new(room.parse("@  :"), 0)
+  var vine = cutting("@  :")
   expect vine.extend(1, right, 0) and vine.unfurl(2, Leaf { born: 0, light: 0 })
   shed_old_leaves(edit vine, 100 * day)
   expect vine.nodes.map(node => node.leaf is not none) == [false, true, true]
 }
 
 test "a bare stem dies back to its fork, and the tip on the other branch keeps its place" {
-  var vine = Vine.new(room.parse("@     :\n \n "), 0)
+  var vine = cutting("@     :\n \n ")
   expect vine.extend(1, right, 0) and vine.extend(2, down, 0) and vine.extend(3, down, 0)
   expect vine.extend(2, right, 0) and vine.extend(5, right, 0)
   expect not vine.wither(each(1, 2, 3, 5))

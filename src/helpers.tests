@@ -7,6 +7,8 @@ import ./ticks
 import ./tip { Tip }
 import ./vine { Leaf, Node, SavedVine, Vine, stem_length }
 
+pub fn cutting(drawing: Str) -> Vine { Vine.new(room.parse(drawing), 0) }
+
 // A plant that was planted at midnight, and has lived for this many ticks.
 pub fn grown(drawing: Str, seed: Int, ticks: Int) -> Plant {
   var plant = Plant.new(room.parse(drawing), seed, 0)

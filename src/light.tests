@@ -1,4 +1,5 @@
 import ./geometry { right }
+import ./helpers { cutting }
 import ./vine { Leaf }
 
 const noon = 13 * hour
@@ -7,8 +8,6 @@ const noon = 13 * hour
 fn root_light(vine: Vine) -> Light {
   Canopy.new(vine).light_at(vine.room, sun(vine.room, noon), vine.room.root)
 }
-
-fn cutting(drawing: Str) -> Vine { Vine.new(room.parse(drawing), 0) }
 
 test "it's dark from eight in the evening until six in the morning" (seed: Int, days: i32) {
   midnight = Int(days) * day

@@ -175,18 +175,18 @@ type Filling = missing | own_save | other_save | other_vine | garbage
 fn fill(path: Path, filling: Filling, variety: Int) {
   match filling {
     :missing => io.remove(path)
-    :own_save => io.save(path, encode(0, cutting(1)))
+    :own_save => io.save(path, encode(0, unpinched(1)))
     :other_save => io.save(path, encode(0, pinched(variety)))
-    :other_vine => io.save(path, encode(0, cutting(2 + variety)))
+    :other_vine => io.save(path, encode(0, unpinched(2 + variety)))
     :garbage => io.save(path, "rot {variety}")
   }
 }
 
-fn cutting(seed: Int) -> Diary { Diary.new(grown("@  :", seed, 0)) }
+fn unpinched(seed: Int) -> Diary { Diary.new(grown("@  :", seed, 0)) }
 
-// The same vine as `cutting(1)`, with a past of its own.
+// The same vine as `unpinched(1)`, with a past of its own.
 fn pinched(ticks: Int) -> Diary {
-  var diary = cutting(1)
+  var diary = unpinched(1)
   diary.catch_up(ticks)
   diary.record(:care(:pinch(0)))
   diary
@@ -195,7 +195,7 @@ fn pinched(ticks: Int) -> Diary {
 fn all_contents() -> Set<List<u8>> { Set.of(Fs.files.values()) }
 
 test "whatever is in the folder, a run destroys nothing but a save that it opened or wrote" {
-  var ledger = new_home(), diary = cutting(1)
+  var ledger = new_home(), diary = unpinched(1)
   if each(true, false) {
     save("home", 0, diary, edit ledger)
   } else {
@@ -206,7 +206,7 @@ test "whatever is in the folder, a run destroys nothing but a save that it opene
   diary.catch_up(1)
   fill(file_in("home"), each(Filling.all), 0)
   fill(spare_in("home"), each(Filling.all), 1)
-  precious = all_contents().difference(Set.of([encode(0, cutting(1))]))
+  precious = all_contents().difference(Set.of([encode(0, unpinched(1))]))
 
   // Another run's opening them changes nothing.
   if each(true, false) {
@@ -238,12 +238,12 @@ test "a file that has the name for a kept save isn't replaced by it" {
   io.save("home/earlier-{crc.crc32(0, other).hex(8)}.pot", encode(0, pinched(1)))
   for path in [file_in("home"), spare_in("home")] { io.save(path, other) }
   precious = all_contents()
-  save("home", 0, cutting(1), edit ledger)
+  save("home", 0, unpinched(1), edit ledger)
   expect all_contents().has_all(precious) and Fs.files.size == 4 and ledger.news.size == 1
 }
 
 test "wherever a save fails, trying again keeps just what's another's, and has news of it once" {
-  var ledger = new_home(), diary = cutting(1)
+  var ledger = new_home(), diary = unpinched(1)
   fill(spare_in("home"), :other_save, 0)
   failing = each(0..=24)
   Fs.failing_changes = [failing]

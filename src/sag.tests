@@ -1,8 +1,9 @@
 import ./geometry { Cell, Point, right }
+import ./helpers { cutting }
 
 // A stem that sticks straight out to the right, above what's drawn in the fourth row.
 fn reaching(length: Int, below: Str) -> Vine {
-  var vine = Vine.new(room.parse("\n @{" ".repeat(25)}:\n\n{below}" + "\n".repeat(12)), 0)
+  var vine = cutting("\n @{" ".repeat(25)}:\n\n{below}" + "\n".repeat(12))
   for parent in 1..=length { expect vine.extend(parent, right, 0) }
   vine
 }
@@ -41,7 +42,7 @@ test "a bend that would uproot, tear or bury a stem is refused" {
   poses[index].at = poses[index].at.plus(Point { x, y })
   expect not vine.bend(poses) and vine == reaching(2, "")
 
-  var boxed = Vine.new(room.parse("@ :\n=  "), 0)
+  var boxed = cutting("@ :\n=  ")
   buried = Pose {
     at: Cell { column: 0, row: 1 }.center().plus(Point { x: 0, y: -512 }),
     heading: 0,

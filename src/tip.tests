@@ -1,4 +1,4 @@
-import ./helpers { grown, live }
+import ./helpers { cutting, grown, live }
 import ./ticks { day }
 
 test "a tendril sweeps a circle in two hours, and neighbors sweep opposite ways" {
@@ -25,7 +25,7 @@ test "a tip that meets the underside of a shelf curls around its end" {
 // A vine whose stem runs straight to the right for this many pieces, with the window above its
 // root.
 fn runner(pieces: Int) -> Vine {
-  var vine = Vine.new(room.parse(":\n@{" ".repeat(60)}"), 0)
+  var vine = cutting(":\n@{" ".repeat(60)}")
   for node in 0..2 { vine.set_light(node, 1000) }
   while vine.nodes.size <= pieces {
     vine.gather(1000)

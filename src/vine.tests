@@ -1,6 +1,5 @@
 import ./geometry { degree, down, right }
-
-fn cutting(drawing: Str) -> Vine { Vine.new(room.parse(drawing), 0) }
+import ./helpers { cutting }
 
 const new_leaf = Leaf { born: 0, light: 1000 }
 
