@@ -1,6 +1,8 @@
 // Starting and stopping the program, its options and its clock.
-import server/scenarios { move_clock, power_loss, read_file_bytes, run_command, write_file }
-import ./machine { open, press, quit, refuses, saved_vine, screen, shows }
+import server/scenarios {
+  CommandResult, move_clock, power_loss, read_file_bytes, run_command, write_file,
+}
+import ./machine { files_named, open, press, quit, refuses, saved_vine, screen, shows }
 
 // Puts the machine in a zone that's this far ahead of UTC, by writing the shortest TZif file.
 fn travel_to(hours: Int) {
@@ -29,6 +31,19 @@ test "a bad room is refused, and nothing is planted" with scenarios {
   })
 }
 
+test "a drawing's fault is named, with its place" with scenarios {
+  scenarios.run(main, autostart: false, () => {
+    (drawing, reason) = each(
+      ("@:\n @", "line 2 has a second @"),
+      ("@=:", "there's no way from the @ to the window"),
+      ("@:\t", "character 3 of line 1 isn't one column wide"),
+    )
+    write_file("mine.txt", drawing)
+    expect run_command("--room mine.txt --preview 1")
+      == CommandResult { exit_code: 1, stderr: "vine: can't use that room: {reason}\n" }
+  })
+}
+
 test "a vine stays in the room where it was planted" with scenarios {
   scenarios.run(main, autostart: false, () => {
     write_file("mine.txt", "         ::\n @\n=UU=")
@@ -37,6 +52,31 @@ test "a vine stays in the room where it was planted" with scenarios {
     quit(open("--home pot --room mine.txt"))
     expect refuses("--home pot --room other.txt", "another room")
     expect shows(open(), "═UU═")
+  })
+}
+
+test "the same drawing with other line endings is another room" with scenarios {
+  scenarios.run(main, autostart: false, () => {
+    write_file("mine.txt", room.study)
+    write_file("crlf.txt", room.study.replace("\n", "\r\n"))
+    quit(open("--home pot --room mine.txt"))
+    before = saved_vine()
+    expect refuses("--home pot --room crlf.txt", "the vine is growing in another room")
+    expect saved_vine() == before
+    quit(open())
+    expect files_named("") == [before, before]
+  })
+}
+
+test "with no HOME, it asks where to keep the vine, but still prints a preview" with scenarios {
+  scenarios.run(main, autostart: false, () => {
+    expect run_command("") == CommandResult {
+      exit_code: 1,
+      stderr: "vine: HOME isn't set, so say where to keep the vine with --home\n",
+    }
+
+    result = run_command("--preview 0")
+    expect result.exit_code == 0 and result.stdout.lines().size == 22
   })
 }
 

@@ -86,6 +86,26 @@ test "if the spare is damaged too, both are left alone" with scenarios {
   })
 }
 
+test "after both files are damaged, a backup opens, or else a new vine is planted" with scenarios {
+  scenarios.run(main.main, autostart: false, () => {
+    backup = tend_a_vine()
+    write_file("pot/vine.pot", "rubbish")
+    write_file("pot/vine.spare", "other rubbish")
+    expect refuses("--home pot", "no good spare") and files_named("").size == 2
+    expect read_file("pot/vine.pot") == "rubbish" and read_file("pot/vine.spare") == "other rubbish"
+
+    has_backup = each(true, false)
+    if has_backup { write_file("pot/vine.pot", backup) } else { io.rename("pot/vine.pot", "moved") }
+    vine = open()
+    expect stake_has_moved(vine) == has_backup
+    quit(vine)
+    expect (saved_vine() == backup) == has_backup
+    [kept, "vine.pot", "vine.spare"] = io.list_names("pot") else panic("there are other files")
+    expect kept.starts_with("damaged-") and kept.ends_with(".pot")
+    expect read_file("pot/{kept}") == "other rubbish"
+  })
+}
+
 test "ordinary use leaves no extra files, and a rescue leaves just the damaged one" with scenarios {
   scenarios.run(main.main, autostart: false, () => {
     for _ in 0..10 {

@@ -1,6 +1,8 @@
 // Pinching a tip and moving a stake.
-import ./fake_screen { older_screen, young_screen }
+import ./fake_screen { first_noon, older_screen, screen_with, young_screen }
 import ./geometry { Cell }
+import ./helpers { grown }
+import ./room
 
 test "p marks a tip, the arrows go round the tips, and Enter pinches the marked one" {
   var screen = young_screen()
@@ -25,6 +27,33 @@ test "the right arrow takes the tips from left to right" {
   // Going once around, there's just one step back to the left.
   steps = List.filled_by(places.size, at => places[(at + 1) % places.size] - places[at])
   expect steps.count(step => step > 0) >= 2 and steps.count(step => step < 0) == 1
+}
+
+test "tips and buds can be pinched until there's none left" {
+  var screen = young_screen(), answers = Set<Text>()
+  while screen.plant().tips.first() is some(tip) {
+    _ = screen.press("p\r")
+    expect screen.status()
+      == if tip.length > 0 {
+        "Pinched. The buds behind it are waking."
+      } else {
+        "The bud is rubbed out."
+      }
+
+    answers.add(screen.status())
+  }
+
+  _ = screen.press("p")
+  expect answers.size == 2 and screen.status() == "There's no tip to pinch just now."
+  _ = screen.wait(5s)
+  expect screen.status().contains(" · 0 tips · ")
+}
+
+test "in a room with no stakes, s says so, and the other keys are still offered" {
+  var screen = screen_with(grown(room.study.replace("!", " "), 1, first_noon))
+  expect screen.press("s").lines()[23]
+    == "p pinch a tip  s move a stake  c cut it back  r replay the week  q quit"
+  expect screen.status() == "This room has no stakes."
 }
 
 test "s picks up a stake, and it can only be put down where it fits" {

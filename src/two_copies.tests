@@ -110,6 +110,28 @@ test "what's done in each of two copies is kept, after the folder is replaced" w
   })
 }
 
+test "a copy that has lost the folder saves aside, and names the file until it quits"
+    with scenarios {
+  scenarios.run(main.main, autostart: false, () => {
+    first = open()
+    scenarios.wait(1s)
+    replace_folder_with_a_copy()
+    _ = open()
+    scenarios.wait(1s)
+    before = files_named("vine.")
+    pinch(first)
+    scenarios.wait(5s)
+    [kept, "vine.pot", "vine.spare"] = io.list_names("pot") else panic("there are other files")
+    news = "Another terminal has the folder, so this vine was kept as {kept}."
+    expect screen(first).lines()[22] == news
+    expect files_named("earlier-").map(save => has_pinch(save)) == [true]
+
+    quit(first)
+    expect first.terminal_output().count("vine: {news}") == 1
+    expect files_named("vine.") == before
+  })
+}
+
 test "two copies that save at the same time don't destroy each other's saves" with scenarios {
   scenarios.run(main.main, autostart: false, () => {
     first = open()
