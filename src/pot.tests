@@ -72,6 +72,13 @@ test "a branch stays on when the week in the file starts between its cut and its
   }
 }
 
+// The bytes name their fields, so renaming one would change them, unless it keeps its saved name.
+test "a save whose week starts just after a cut has the same bytes as ever" {
+  var diary = decode(pruned)?.diary else panic("it was refused")
+  diary.catch_up(diary.now.tick + ticks.week)
+  expect diary.start.fresh_cut is not none and crc.crc32(0, encode(0, diary)) == 1_947_451_607
+}
+
 // The cuts that are allowed and leave the fewest leaves.
 fn hardest_cuts(plant: Plant) -> List<Size> {
   pieces =

@@ -72,6 +72,16 @@ test "nothing is done to the vine in its past" {
     and screen.app.diary.events.all(event => event is :tick)
 }
 
+test "the key that ends a long catching up can pinch or move a stake, but not cut or take back" {
+  var screen = young_screen()
+  screen.pass(week + 1)
+  (choice, key, care) = each(("p", "\r", 1), ("s", "\r", 1), ("c", "\r", 0), ("", "u", 0))
+  expect screen.press(choice).contains("Catching up")
+  _ = screen.press(key)
+  expect screen.plant().tick == screen.tick and not screen.status().contains("no cut")
+  expect screen.app.diary.events.count(event => event is :care(_)) == care
+}
+
 test "it says so if the clock goes back" {
   var screen = young_screen()
   screen.tick -= hour
