@@ -2,6 +2,7 @@
 // what time it is.
 import ./diary { Care, Diary, Replay, left_alone, next }
 import ./geometry { Cell }
+import ./messages { Entry, Message, Messages, Occasion }
 import ./plant { Plant }
 import ./pot { Ledger }
 import ./room { Stake }
@@ -35,10 +36,7 @@ pub type App {
   pub readonly mode: Mode = :watching,
   // Where the owner has scrolled to, on a screen that's smaller than the room.
   pub looking_at: Cell? = none,
-  // What came of the last key.
-  pub readonly notice: Text = "",
-  // This tells a notice from the one before, which may have had the same words.
-  pub readonly notice_number: Int = 0,
+  pub messages: Messages = Messages(),
   // How many ticks the vine is behind the clock. It's negative if the clock has been put back.
   pub readonly lag: Int = 0,
   // The tick that was last saved, or none if there's something to save that wouldn't grow again by
@@ -58,10 +56,12 @@ pub type App {
     if old @saved_tick is none { @saved_tick is none }
   }
 
-pub fn App.new(take diary: Diary, notice: Str = "") -> App {
+pub fn App.new(take diary: Diary, take notice: Message? = none) -> App {
   claim result.diary == old diary and result.needs_saving()
 
-  App { diary, notice }
+  var app = App { diary }
+  app.finish(notice)
+  app
 }
 
 // The plant to draw. The real one goes on growing behind a replay.
@@ -78,10 +78,9 @@ pub fn App.keep_up(edit self, tick: Int) {
   before = @diary.now
   @diary.catch_up(min(tick, @diary.now.tick + week))
   @lag = tick - @diary.now.tick
-  if @mode is :pinching(_) and @chosen_cell() is none { @finish("That tip has stopped growing.") }
+  if @mode is :pinching(_) and @chosen_cell() is none { @finish(:tip_stopped) }
   if @mode is :pruning(held) {
-    @mode =
-      :pruning(held.following(before, @diary.now) else return @finish("That stem has died back."))
+    @mode = :pruning(held.following(before, @diary.now) else return @finish(:stem_died_back))
   }
 }
 
@@ -111,14 +110,23 @@ pub fn App.mark_saved(edit self) { (@saved_tick, @save_failed) = (@diary.now.tic
 
 pub fn App.mark_save_failed(edit self) { @save_failed = true }
 
-pub fn App.finish(edit self, notice: Str = "") {
-  @mode = :watching
-  @say(notice)
+// A notice is about what the owner was doing, so it goes when they do something else.
+fn App.set_mode(edit self, take mode: Mode) {
+  @mode = mode
+  @messages.clear_notice()
 }
 
-fn App.say(edit self, notice: Str) { (@notice, @notice_number) = (notice, @notice_number + 1) }
+pub fn App.finish(edit self, take notice: Message? = none) {
+  @set_mode(:watching)
+  if take notice is some(message) { @messages.add(message) }
+}
 
-pub fn App.clear_notice(edit self) { @notice = "" }
+pub fn App.shown_messages(self) -> List<Entry> { @messages.shown(@occasion()) }
+
+fn App.occasion(self) -> Occasion {
+  if @save_failed or @lag > 0 { return :trouble }
+  if @mode is :watching or (@mode is :pruning(held) and held.piece is none) { :idle } else { :busy }
+}
 
 // Where the tip, the stake or the shears are.
 pub fn App.chosen_cell(self) -> Cell? {
@@ -135,7 +143,7 @@ pub fn App.chosen_cell(self) -> Cell? {
 // one.
 pub fn App.choose_tip(edit self, step: Int) {
   plant = @diary.now
-  best = plant.tips.first() else return @finish("There's no tip to pinch just now.")
+  best = plant.tips.first() else return @finish(:no_tip)
   ids = plant.tips.sorted_by(tip => (plant.vine.nodes[tip.node].at.x, tip.id)).map(tip => tip.id)
   next = if @mode is :pinching(id) and ids.find(id) is some(at) {
     ids[(at + step).floor_mod(ids.size)]
@@ -143,15 +151,15 @@ pub fn App.choose_tip(edit self, step: Int) {
     best.id
   }
 
-  (@mode, @notice) = (:pinching(next), "")
+  @set_mode(:pinching(next))
 }
 
 // Picks up the first stake, or else swaps the one in hand for the next.
 pub fn App.choose_stake(edit self) {
   stakes = @diary.now.stakes
-  if stakes.is_empty() { return @finish("This room has no stakes.") }
+  if stakes.is_empty() { return @finish(:no_stakes) }
   next = if @mode is :carrying(index, _) { (index + 1) % stakes.size } else { 0 }
-  (@mode, @notice) = (:carrying(next, stakes[next]), "")
+  @set_mode(:carrying(next, stakes[next]))
 }
 
 // A stake can be carried past shelves, but not out of the room.
@@ -159,7 +167,7 @@ pub fn App.carry(edit self, columns: Int, rows: Int) {
   :carrying(index, stake) = @mode else return
   foot = stake.foot.moved(columns, rows)
   if @diary.now.vine.room.has(foot) and foot.row + 1 >= stake.height {
-    (@mode, @notice) = (:carrying(index, Stake { ..stake, foot }), "")
+    @set_mode(:carrying(index, Stake { ..stake, foot }))
   }
 }
 
@@ -167,12 +175,12 @@ pub fn App.carry(edit self, columns: Int, rows: Int) {
 pub fn App.take_up_shears(edit self) {
   plant = @diary.now
   node = plant.tips.first()?.node else 0
-  (@mode, @notice) = (:pruning(Shears(plant.vine, plant.vine.nodes[node].at.cell())), "")
+  @set_mode(:pruning(Shears(plant.vine, plant.vine.nodes[node].at.cell())))
 }
 
 pub fn App.move_shears(edit self, motion: Motion) {
   :pruning(held) = @mode else return
-  (@mode, @notice) = (:pruning(held.after(@diary.now.vine, motion)), "")
+  @set_mode(:pruning(held.after(@diary.now.vine, motion)))
 }
 
 // Pinches the chosen tip or puts the stake down. It's done at this tick and no earlier, so the vine
@@ -191,15 +199,12 @@ pub fn App.confirm(edit self, tick: Int) {
     :watching | :pruning(_) | :replaying(_) => {}
     :pinching(id) => {
       is_bud = @diary.now.tips.any(tip => tip.id == id and tip.length == 0)
-      @tend(
-        :pinch(id),
-        if is_bud { "The bud is rubbed out." } else { "Pinched. The buds behind it are waking." },
-      )
+      @tend(:pinch(id), if is_bud { :bud_rubbed_out } else { :pinched })
     }
     :carrying(index, stake) => if @diary.now.vine.room.fits(stake) {
-      @tend(:move_stake(index, stake.foot), "The stake is in place.")
+      @tend(:move_stake(index, stake.foot), :stake_placed)
     } else {
-      @say("The stake doesn't fit there.")
+      @messages.add(:stake_blocked)
     }
   }
 }
@@ -235,13 +240,13 @@ pub fn App.cut(edit self, tick: Int) {
   piece = held.piece else return
 
   // A notice would hide the question, or why nothing is cut.
-  @clear_notice()
+  @messages.clear_notice()
   if held.stage is :unseen { return @set_stage(:held_back) }
 
   fall = shears.fall(@diary.now, piece)
   if not fall.is_allowed { return }
   if fall.is_large(@diary.now.vine) and held.stage is not :asking { return @set_stage(:asking) }
-  @tend(:cut(piece), "{fall.counts()} fell. Press u to take that back.")
+  @tend(:cut(piece), :fell(fall.counts()))
   @mode = :pruning(Shears { cell: held.cell, piece: none })
 }
 
@@ -272,26 +277,19 @@ pub fn App.take_back(edit self, tick: Int) {
   was_behind = @lag > 0
   @keep_up(tick)
   if was_behind or @lag > 0 { return }
-  if not @diary.now.can_take_back() { return @say(why_not_taken_back(@diary)) }
+  if not @diary.now.can_take_back() { return @messages.add(why_not_taken_back(@diary)) }
 
   before = @diary.now
   @diary.record(:care(:take_back))
   @saved_tick = none
-  @say("{gains(before, @diary.now)} came back.")
+  @messages.add(:came_back(gains(before, @diary.now)))
   if @mode is :pruning(held) { @mode = :pruning(Shears { cell: held.cell, piece: none }) }
 }
 
-fn why_not_taken_back(past: Diary) -> Text {
-  if past.now.fresh_cut is not none {
-    return "The branch can't go back: the stump has sagged, and something is in the way."
-  }
-
+fn why_not_taken_back(past: Diary) -> Message {
+  if past.now.fresh_cut is not none { return :branch_blocked }
   last = past.events.last_where(event => event is :care(:cut(_) | :take_back))
-  if last is some(:care(:cut(_))) {
-    "It's too late to take the last cut back."
-  } else {
-    "There's no cut to take back."
-  }
+  if last is some(:care(:cut(_))) { :too_late } else { :no_cut }
 }
 
 fn gains(before: Plant, now: Plant) -> Text {
@@ -310,7 +308,7 @@ fn App.set_stage(edit self, stage: Stage) {
   if edit @mode is :pruning(held) { held.stage = stage }
 }
 
-fn App.tend(edit self, care: Care, notice: Str) {
+fn App.tend(edit self, care: Care, take notice: Message) {
   @diary.record(:care(care))
   @saved_tick = none
   @finish(notice)
@@ -332,7 +330,7 @@ pub fn App.start_replay(edit self, elapsed: Duration) {
     as_of: elapsed,
   }
 
-  (@mode, @notice) = (:replaying(showing), "")
+  @set_mode(:replaying(showing))
 }
 
 pub fn App.play(edit self, elapsed: Duration) {
@@ -343,7 +341,7 @@ pub fn App.play(edit self, elapsed: Duration) {
   if edit @mode is :replaying(showing) {
     (showing.played, showing.as_of) = (showing.played + (elapsed - showing.as_of), elapsed)
     showing.replay.play_until(showing.first + showing.played.ms() * week / replay_length.ms())
-    if showing.replay.is_over() { @finish("And that's today.") }
+    if showing.replay.is_over() { @finish(:replay_over) }
   }
 }
 

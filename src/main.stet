@@ -13,6 +13,7 @@ import extra/tui
 import ./app { App }
 import ./diary { Diary }
 import ./lock { Lock }
+import ./messages { Message }
 import ./picture
 import ./plant { Plant }
 import ./pot { Ledger, Pot }
@@ -86,7 +87,7 @@ fn lock_home(home: Path) {
 }
 
 // Also returns what to tell the owner.
-fn find_or_plant(home: Path, room_file: cli.File?, edit ledger: Ledger) -> (Pot, Str) {
+fn find_or_plant(home: Path, room_file: cli.File?, edit ledger: Ledger) -> (Pot, Message?) {
   // A saved vine is taken just as it was, with its own clock, and is never planted over.
   claim if succeeds {
     any pot.load(folder, _) returned found {
@@ -107,10 +108,10 @@ fn find_or_plant(home: Path, room_file: cli.File?, edit ledger: Ledger) -> (Pot,
     }
   }
 
-  (planted, notice) = match take found {
-    :nothing => return (plant_cutting(drawn), "")
-    :sound(saved) => (saved, "")
-    :rescued(saved) => (saved, "The vine's file was damaged, so its spare was used.")
+  notice: Message? = if found is :rescued(_) { :spare_used } else { none }
+  planted = match take found {
+    :nothing => return (plant_cutting(drawn), none)
+    :sound(saved) | :rescued(saved) => saved
   }
 
   if room_file is not none and planted.diary.now.vine.room != drawn {
@@ -130,13 +131,13 @@ fn plant_cutting(take drawn: Room) -> Pot {
 
 fn save(home: Path, utc_offset: Int, edit app: App) {
   // The vine's files are replaced only if this copy has just found that it has their folder locked.
-  claim before pot.save(folder, _, _, _) { last lock.hold(folder) returned true }
+  claim before pot.save(folder, _, _, _, _) { last lock.hold(folder) returned true }
 
   {
     if lock.hold(home) {
-      pot.save(home, utc_offset, app.diary, edit app.ledger)
+      pot.save(home, utc_offset, app.diary, edit app.ledger, edit app.messages)
     } else {
-      pot.save_aside(home, utc_offset, app.diary, edit app.ledger)
+      pot.save_aside(home, utc_offset, app.diary, edit app.ledger, edit app.messages)
     }
   } catch e {
     fail Failure { message: "can't save the vine: {e}" }
@@ -156,7 +157,7 @@ fn autosave(home: Path, utc_offset: Int, edit app: App) {
 fn save_and_report(home: Path, utc_offset: Int, edit app: App) {
   var failure: Failure? = none
   save(home, utc_offset, edit app) catch e { failure = e }
-  for line in app.ledger.news { io.print_error("vine: {line}") }
+  for entry in app.messages.news { io.print_error("vine: {entry.message.words()}") }
   if take failure is some(e) { fail e }
 }
 

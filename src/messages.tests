@@ -40,11 +40,10 @@ test "whatever was showing, a key's notice stays for five seconds from that key"
 
   // What the keys bring about is seen on a second screen, which has no notice to begin with.
   var cleared = copy screen.app
-  cleared.clear_notice()
+  cleared.messages.clear_notice()
   var blank = Screen(cleared)
   _ = blank.press(last)
-  notice = copy blank.app.notice
-  if notice.is_empty() { return }
+  notice = blank.app.messages.notice?.message.words() else return
 
   _ = screen.press(last)
   expect screen.wait(4999ms).contains(notice) and not screen.wait(1ms).contains(notice)
@@ -53,7 +52,7 @@ test "whatever was showing, a key's notice stays for five seconds from that key"
 test "whatever else there is to say, a notice is seen for five seconds before it goes" (
   troubles: [Trouble; 8],
 ) {
-  var screen = Screen(App.new(Diary.new(grown("@:", 1, 0)), "Look!"), 80, 4), seconds_seen = 0
+  var screen = Screen(App.new(Diary.new(grown("@:", 1, 0)), :spare_used), 80, 4), seconds_seen = 0
   for second in 0..20 {
     screen.app.mark_saved()
     screen.tick = screen.plant().tick
@@ -65,35 +64,35 @@ test "whatever else there is to say, a notice is seen for five seconds before it
     }
 
     screen.app.keep_up(screen.tick)
-    if screen.text().contains("Look!") { seconds_seen += 1 }
+    if screen.text().contains("spare was used") { seconds_seen += 1 }
     _ = screen.wait(1s)
   }
 
-  expect seconds_seen >= 5 and not screen.text().contains("Look!")
+  expect seconds_seen >= 5 and not screen.text().contains("spare was used")
 }
 
 test "news of a rescue outlasts a long catching up" {
   var screen = young_screen()
-  screen.app = App.new(screen.app.diary, "Its spare was used.")
+  screen.app = App.new(screen.app.diary, :spare_used)
   screen.tick += 8 * week
   screen.app.keep_up(screen.tick)
 
   // On this slow machine, each week takes a second.
   while screen.text().contains("Catching up") { _ = screen.wait(1s) }
-  expect screen.text().contains("Its spare was used.")
+  expect screen.text().contains("its spare was used.")
 }
 
 test "news of a kept save hides neither a notice nor the shears' counts, and no key loses it" {
   var screen = screen_with(shelved().plant())
   screen.choose(7)
-  screen.app.ledger.news = ["One was kept.", "So was another."]
+  for file in ["one", "two"] { screen.app.messages.add(:other_save_kept(file)) }
   expect screen.wait(1m).contains("would fall") and screen.press("\r").contains("(y/n)")
   _ = screen.press("yu\x1bu")
-  expect screen.status() == "There's no cut to take back. One was kept."
-  for line in ["One was kept.", "So was another."] {
+  expect screen.status() == "There's no cut to take back. Another save was kept as one."
+  for file in ["one", "two"] {
     _ = screen.wait(5s)
-    expect screen.status() == line
+    expect screen.status() == "Another save was kept as {file}."
   }
 
-  expect screen.wait(5s).contains("energy") and screen.app.ledger.news.is_empty()
+  expect screen.wait(5s).contains("energy") and screen.app.messages.news.is_empty()
 }

@@ -6,6 +6,7 @@ import crc
 import io
 import sha256
 import ./diary { Diary, Event }
+import ./messages { Messages }
 import ./plant { Plant }
 
 // The sun keeps to the clock that the vine was planted by, which is `utc_offset` seconds ahead of
@@ -46,8 +47,6 @@ pub type Ledger {
   // The digests of the saves that it opened or wrote. Its vine has grown from those, so they're the
   // only ones that it can replace without losing anything.
   own: Set<[u8; 32]> = Set(),
-  // What it has kept, in the words that the owner has yet to be told.
-  pub news: List<Text> = [],
 }
 
 pub fn Ledger.new() -> Ledger { Ledger {} }
@@ -91,7 +90,13 @@ fn read_if_there(path: Path) -> List<u8>? {
 }
 
 // The spare is written first, so that it's never older than the file that it stands in for.
-pub fn save(folder: Path, utc_offset: Int, diary: Diary, edit ledger: Ledger) {
+pub fn save(
+  folder: Path,
+  utc_offset: Int,
+  diary: Diary,
+  edit ledger: Ledger,
+  edit messages: Messages,
+) {
   contents = encode(utc_offset, diary)
 
   // A save that fails may still have written either file.
@@ -101,7 +106,7 @@ pub fn save(folder: Path, utc_offset: Int, diary: Diary, edit ledger: Ledger) {
     if read_if_there(path) is some(present) and not ledger.is_own(present) {
       seed = unpack(present)?.start.seed
       name = keep(folder, if seed is none { "damaged" } else { "earlier" }, present)
-      if seed == diary.now.seed { ledger.news.push_unique("Another save was kept as {name}.") }
+      if seed == diary.now.seed { messages.add(:other_save_kept(name)) }
     }
 
     io.save(path, contents)
@@ -109,11 +114,16 @@ pub fn save(folder: Path, utc_offset: Int, diary: Diary, edit ledger: Ledger) {
 }
 
 // Saves the vine as an earlier one, and leaves the two files to the copy that has the folder.
-pub fn save_aside(folder: Path, utc_offset: Int, diary: Diary, edit ledger: Ledger) {
+pub fn save_aside(
+  folder: Path,
+  utc_offset: Int,
+  diary: Diary,
+  edit ledger: Ledger,
+  edit messages: Messages,
+) {
   contents = encode(utc_offset, diary)
   ledger.note_own(contents)
-  name = keep(folder, "earlier", contents)
-  ledger.news.push_unique("Another terminal has the folder, so this vine was kept as {name}.")
+  messages.add(:saved_aside(keep(folder, "earlier", contents)))
 }
 
 // Saves the contents under a name that comes from them, so keeping them twice makes one file. It

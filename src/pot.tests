@@ -127,11 +127,11 @@ fn new_home() -> Ledger {
 
 test "whenever the power fails in a save, the vine is the old or the new, even after damage" {
   (before, after) = (tended(0), tended(1))
-  var ledger = new_home()
-  save("home", 0, before, edit ledger)
+  var ledger = new_home(), messages = Messages()
+  save("home", 0, before, edit ledger, edit messages)
   Disk.power_loss_after = each(0..16)
   is_saved = {
-    save("home", 0, after, edit ledger)
+    save("home", 0, after, edit ledger, edit messages)
     true
   } catch _ {
     false
@@ -150,13 +150,13 @@ test "whenever the power fails in a save, the vine is the old or the new, even a
 
 test "whenever the power fails in a rescue, the vine is still there" {
   diary = tended(0)
-  var ledger = new_home()
-  save("home", 0, diary, edit ledger)
+  var ledger = new_home(), messages = Messages()
+  save("home", 0, diary, edit ledger, edit messages)
   io.save("home/vine.pot", "rot")
   Disk.power_loss_after = each(0..24)
   {
     _ = load("home", edit ledger)
-    save("home", 0, diary, edit ledger)
+    save("home", 0, diary, edit ledger, edit messages)
   } catch _ {}
 
   Disk.restart(each(0..4))
@@ -167,8 +167,8 @@ test "whenever the power fails in a rescue, the vine is still there" {
 
 test "a file that the disk can't read is rescued, but one that's only forbidden isn't passed over" {
   diary = tended(0)
-  var ledger = new_home()
-  save("home", 0, diary, edit ledger)
+  var ledger = new_home(), messages = Messages()
+  save("home", 0, diary, edit ledger, edit messages)
   Fs.read.answer_next(:failed(:other))
   expect load("home", edit ledger) == :rescued(Pot { utc_offset: 0, diary })
   Fs.read.answer_next(:failed(:denied))
@@ -202,9 +202,9 @@ fn pinched(ticks: Int) -> Diary {
 fn all_contents() -> Set<List<u8>> { Set.of(Fs.files.values()) }
 
 test "whatever is in the folder, a run destroys nothing but a save that it opened or wrote" {
-  var ledger = new_home(), diary = unpinched(1)
+  var ledger = new_home(), messages = Messages(), diary = unpinched(1)
   if each(true, false) {
-    save("home", 0, diary, edit ledger)
+    save("home", 0, diary, edit ledger, edit messages)
   } else {
     fill(file_in("home"), :own_save, 0)
     _ = load("home", edit ledger)
@@ -224,7 +224,7 @@ test "whatever is in the folder, a run destroys nothing but a save that it opene
   steps = each(0..=32)
   Disk.power_loss_after = steps
   is_saved = {
-    save("home", 0, diary, edit ledger)
+    save("home", 0, diary, edit ledger, edit messages)
     true
   } catch _ {
     false
@@ -240,26 +240,26 @@ test "whatever is in the folder, a run destroys nothing but a save that it opene
 }
 
 test "a file that has the name for a kept save isn't replaced by it" {
-  var ledger = new_home()
+  var ledger = new_home(), messages = Messages()
   other = encode(0, pinched(0))
   io.save("home/earlier-{crc.crc32(0, other).hex(8)}.pot", encode(0, pinched(1)))
   for path in [file_in("home"), spare_in("home")] { io.save(path, other) }
   precious = all_contents()
-  save("home", 0, unpinched(1), edit ledger)
-  expect all_contents().has_all(precious) and Fs.files.size == 4 and ledger.news.size == 1
+  save("home", 0, unpinched(1), edit ledger, edit messages)
+  expect all_contents().has_all(precious) and Fs.files.size == 4 and messages.news.size == 1
 }
 
 test "wherever a save fails, trying again keeps just what's another's, and has news of it once" {
-  var ledger = new_home(), diary = unpinched(1)
+  var ledger = new_home(), messages = Messages(), diary = unpinched(1)
   fill(spare_in("home"), :other_save, 0)
   failing = each(0..=24)
   Fs.failing_changes = [failing]
-  save("home", 0, diary, edit ledger) catch _ { expect failing < 24 }
+  save("home", 0, diary, edit ledger, edit messages) catch _ { expect failing < 24 }
 
   Fs.failing_changes = []
   diary.catch_up(1)
-  save("home", 0, diary, edit ledger)
+  save("home", 0, diary, edit ledger, edit messages)
   [kept, "vine.pot", "vine.spare"] = io.list_names("home") else panic("there are other files")
   expect io.read("home/{kept}") == encode(0, pinched(0))
-  expect ledger.news == ["Another save was kept as {kept}."]
+  expect messages.news.map(entry => entry.message.words()) == ["Another save was kept as {kept}."]
 }

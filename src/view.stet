@@ -4,6 +4,7 @@ import extra/tui
 import ./app { App, Showing }
 import ./geometry { Cell }
 import ./light
+import ./messages
 import ./picture
 import ./plant { Plant }
 import ./shears { Shears, Stage }
@@ -12,7 +13,6 @@ import ./vine { leaf_cost, stem_cost }
 
 const frame_time = 33ms
 const idle_frame_time = 1s
-const notice_time = 5s
 
 // A timer that's due goes ahead of a key that's waiting, as it may when the machine wakes. So an
 // Enter that comes this soon after the marks have changed was meant for the old ones.
@@ -23,13 +23,9 @@ const time_to_see = 200ms
 pub fn show(edit app: App, tick: Int, progress: Int) {
   if ui.every("beat", if app.lag > 0 { frame_time } else { idle_frame_time }) { app.keep_up(tick) }
 
-  // A notice's time runs only while nothing more urgent has taken its place.
-  if status(app) == notice_line(app) and ui.after("notice {app.notice_number}", notice_time) {
-    app.clear_notice()
-  }
-
-  if news(app) is some(line) and status(app) == line and ui.after("news {line}", notice_time) {
-    _ = app.ledger.news.remove(0)
+  if app.shown_messages().first()?.number is some(number)
+      and ui.after("message {number}", messages.time_to_read) {
+    app.messages.remove(number)
   }
 
   // Until the next beat, the vine may be a tick behind the clock.
@@ -205,6 +201,9 @@ fn margin(size: Int, available: Int, focus: Int) -> Int {
 }
 
 fn status(app: App) -> Text {
+  shown = app.shown_messages()
+  if not shown.is_empty() { return shown.map(entry => entry.message.words()).join(" ") }
+
   plant = app.diary.now
   if app.save_failed {
     // The shears still work, so their counts and their question can't wait.
@@ -219,7 +218,6 @@ fn status(app: App) -> Text {
     return "Catching up: {app.lag.ceil_div(day).with_noun("day", "days")} to go"
   }
 
-  if not app.notice.is_empty() or news(app) is not none { return notice_line(app) }
   if app.mode is :replaying(showing) {
     return "Replay {timeline(showing)} {date(showing.replay.plant)}"
   }
@@ -236,18 +234,6 @@ fn status(app: App) -> Text {
 
   leaves = plant.vine.leaf_count().with_noun("leaf", "leaves")
   "{date(plant)} · {leaves} · {plant.tips.size.with_noun("tip", "tips")} · energy {gauge(plant)}"
-}
-
-// News may not fit after a notice, so its own time starts when it has the line to itself.
-fn notice_line(app: App) -> Text {
-  line = news(app) else return app.notice
-  if app.notice.is_empty() { line } else { "{app.notice} {line}" }
-}
-
-// News of a kept save comes unasked, so it waits while the owner is in the middle of something.
-fn news(app: App) -> Text? {
-  is_idle = app.mode is :watching or (app.mode is :pruning(held) and held.piece is none)
-  if is_idle { copy try app.ledger.news.first() } else { none }
 }
 
 fn shears_status(plant: Plant, held: Shears) -> Text {
