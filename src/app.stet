@@ -46,7 +46,9 @@ pub type App {
   pub ledger: Ledger = Ledger(),
 }
   // Looking, choosing, carrying and replaying leave the vine alone.
-  claim every method except [keep_up, confirm, cut, take_back, tend] { @diary == old @diary }
+  claim every method except [keep_up, get_ready, tend, confirm, cut, take_back] {
+    @diary == old @diary
+  }
   // There's always the last week to replay.
   claim every method {
     @diary.start.tick <= max(old @diary.start.tick, @diary.now.tick - week)
@@ -183,8 +185,40 @@ pub fn App.move_shears(edit self, motion: Motion) {
   @set_mode(:pruning(held.after(@diary.now.vine, motion)))
 }
 
-// Pinches the chosen tip or puts the stake down. It's done at this tick and no earlier, so the vine
-// has to have caught up.
+// Care is given at the clock's tick and no earlier, so the vine has to have caught up. This is
+// when.
+type Deadline =
+  // A chosen tip or a stake's place means the same however the vine has grown, so the key itself
+  // may finish a long catching up.
+  | with_the_key
+  // What a cut or `u` does depends on the whole vine. While that's behind, the status line says
+  // "Catching up" in place of any counts, so a key that's pressed then only helps it along.
+  | before_the_key
+
+// Looks at the clock, since the machine may have slept. Returns whether care can be given now.
+fn App.get_ready(edit self, tick: Int, caught_up: Deadline) -> Bool {
+  claim kept_up(old @diary.now, tick) == @diary.now
+
+  was_behind = @lag > 0
+  @keep_up(tick)
+  @lag <= 0 and (caught_up is :with_the_key or not was_behind)
+}
+
+// Records the care, marks it to be saved, and lets go of what it was done to. Only the shears stay
+// in hand.
+fn App.tend(edit self, care: Care) {
+  @diary.record(:care(care))
+  @saved_tick = none
+  @set_mode(
+    if @mode is :pruning(held) {
+      :pruning(Shears { cell: held.cell, piece: none })
+    } else {
+      :watching
+    }
+  )
+}
+
+// Pinches the chosen tip or puts the stake down.
 pub fn App.confirm(edit self, tick: Int) {
   claim kept_up(old @diary.now, tick) is some(present)
     and if present.tick >= tick and care_asked(old @mode, present) is some(care) {
@@ -193,16 +227,17 @@ pub fn App.confirm(edit self, tick: Int) {
       @diary.now == present
     }
 
-  @keep_up(tick)
-  if @lag > 0 { return }
+  if not @get_ready(tick, caught_up: :with_the_key) { return }
   match @mode {
     :watching | :pruning(_) | :replaying(_) => {}
     :pinching(id) => {
       is_bud = @diary.now.tips.any(tip => tip.id == id and tip.length == 0)
-      @tend(:pinch(id), if is_bud { :bud_rubbed_out } else { :pinched })
+      @tend(:pinch(id))
+      @messages.add(if is_bud { :bud_rubbed_out } else { :pinched })
     }
     :carrying(index, stake) => if @diary.now.vine.room.fits(stake) {
-      @tend(:move_stake(index, stake.foot), :stake_placed)
+      @tend(:move_stake(index, stake.foot))
+      @messages.add(:stake_placed)
     } else {
       @messages.add(:stake_blocked)
     }
@@ -233,9 +268,7 @@ pub fn App.cut(edit self, tick: Int) {
           @diary.now == present
         }
 
-  was_behind = @lag > 0
-  @keep_up(tick)
-  if was_behind or @lag > 0 { return }
+  if not @get_ready(tick, caught_up: :before_the_key) { return }
   :pruning(held) = @mode else return
   piece = held.piece else return
 
@@ -246,8 +279,8 @@ pub fn App.cut(edit self, tick: Int) {
   fall = shears.fall(@diary.now, piece)
   if not fall.is_allowed { return }
   if fall.is_large(@diary.now.vine) and held.stage is not :asking { return @set_stage(:asking) }
-  @tend(:cut(piece), :fell(fall.counts()))
-  @mode = :pruning(Shears { cell: held.cell, piece: none })
+  @tend(:cut(piece))
+  @messages.add(:fell(fall.counts()))
 }
 
 // The piece that's to be cut, if the shears were on it in `shown`, and it would take just the same
@@ -274,16 +307,12 @@ pub fn App.take_back(edit self, tick: Int) {
       @diary.now == present
     }
 
-  was_behind = @lag > 0
-  @keep_up(tick)
-  if was_behind or @lag > 0 { return }
+  if not @get_ready(tick, caught_up: :before_the_key) { return }
   if not @diary.now.can_take_back() { return @messages.add(why_not_taken_back(@diary)) }
 
   before = @diary.now
-  @diary.record(:care(:take_back))
-  @saved_tick = none
+  @tend(:take_back)
   @messages.add(:came_back(gains(before, @diary.now)))
-  if @mode is :pruning(held) { @mode = :pruning(Shears { cell: held.cell, piece: none }) }
 }
 
 fn why_not_taken_back(past: Diary) -> Message {
@@ -306,12 +335,6 @@ pub fn App.ready_shears(edit self) { @set_stage(:ready) }
 
 fn App.set_stage(edit self, stage: Stage) {
   if edit @mode is :pruning(held) { held.stage = stage }
-}
-
-fn App.tend(edit self, care: Care, take notice: Message) {
-  @diary.record(:care(care))
-  @saved_tick = none
-  @finish(notice)
 }
 
 // In these three, `elapsed` is how long the program has been running.
