@@ -4,7 +4,7 @@ import ./diary { Care, Diary, Replay, left_alone, next }
 import ./geometry { Cell }
 import ./messages { Entry, Message, Messages, Occasion }
 import ./plant { Plant }
-import ./pot { Ledger }
+import ./pot { Ledger, Pot }
 import ./room { Stake }
 import ./shears { Motion, Shears, Stage }
 import ./ticks { day, week }
@@ -32,7 +32,7 @@ pub data Showing {
 }
 
 pub type App {
-  pub readonly diary: Diary,
+  pub readonly pot: Pot,
   pub readonly mode: Mode = :watching,
   // Where the owner has scrolled to, on a screen that's smaller than the room.
   pub looking_at: Cell? = none,
@@ -47,42 +47,47 @@ pub type App {
 }
   // Looking, choosing, carrying and replaying leave the vine alone.
   claim every method except [keep_up, get_ready, tend, confirm, cut, take_back] {
-    @diary == old @diary
+    @pot.diary == old @pot.diary
   }
+  // The vine keeps the clock that it was planted by.
+  claim every method { @pot.utc_offset == old @pot.utc_offset }
   // There's always the last week to replay.
   claim every method {
-    @diary.start.tick <= max(old @diary.start.tick, @diary.now.tick - week)
+    @pot.diary.start.tick <= max(old @pot.diary.start.tick, @pot.diary.now.tick - week)
   }
   // What the owner did waits to be saved until it has been.
   claim every method except [mark_saved] {
     if old @saved_tick is none { @saved_tick is none }
   }
 
-pub fn App.new(take diary: Diary, take notice: Message? = none) -> App {
-  claim result.diary == old diary and result.needs_saving()
+pub fn App.new(take pot: Pot, take notice: Message? = none) -> App {
+  claim result.pot == old pot and result.needs_saving()
 
-  var app = App { diary }
+  var app = App { pot }
   app.finish(notice)
   app
 }
 
+// The plant as it is now.
+pub fn App.plant(self) -> read Plant { @pot.diary.now }
+
 // The plant to draw. The real one goes on growing behind a replay.
 pub fn App.shown(self) -> read Plant {
-  if @mode is :replaying(showing) { showing.replay.plant } else { @diary.now }
+  if @mode is :replaying(showing) { showing.replay.plant } else { @plant() }
 }
 
 // Grows the vine toward this tick. A long absence is made up a week at a time, so that the screen
 // and the keys keep working.
 pub fn App.keep_up(edit self, tick: Int) {
-  claim kept_up(old @diary.now, tick) == @diary.now and @lag == tick - @diary.now.tick
+  claim kept_up(old @pot.diary.now, tick) == @pot.diary.now and @lag == tick - @pot.diary.now.tick
   claim if old @mode is not :pinching(_) | :pruning(_) { @mode == old @mode }
 
-  before = @diary.now
-  @diary.catch_up(min(tick, @diary.now.tick + week))
-  @lag = tick - @diary.now.tick
+  before = @pot.diary.now
+  @pot.diary.catch_up(min(tick, @plant().tick + week))
+  @lag = tick - @plant().tick
   if @mode is :pinching(_) and @chosen_cell() is none { @finish(:tip_stopped) }
   if @mode is :pruning(held) {
-    @mode = :pruning(held.following(before, @diary.now) else return @finish(:stem_died_back))
+    @mode = :pruning(held.following(before, @plant()) else return @finish(:stem_died_back))
   }
 }
 
@@ -105,10 +110,10 @@ pub proof fn keeping_up_changes_nothing(planted: Plant, seen: Plant, tick: Int) 
 // Growth is saved daily, which only shortens the next catching up.
 pub fn App.needs_saving(self) -> Bool {
   saved = @saved_tick else return true
-  @lag <= 0 and @diary.now.tick - saved >= day
+  @lag <= 0 and @plant().tick - saved >= day
 }
 
-pub fn App.mark_saved(edit self) { (@saved_tick, @save_failed) = (@diary.now.tick, false) }
+pub fn App.mark_saved(edit self) { (@saved_tick, @save_failed) = (@plant().tick, false) }
 
 pub fn App.mark_save_failed(edit self) { @save_failed = true }
 
@@ -135,7 +140,7 @@ pub fn App.chosen_cell(self) -> Cell? {
   match @mode {
     :watching | :replaying(_) => none
     :pinching(id) =>
-      @diary.now.vine.nodes[(try @diary.now.tips.first_where(tip => tip.id == id)).node].at.cell()
+      @plant().vine.nodes[(try @plant().tips.first_where(tip => tip.id == id)).node].at.cell()
     :carrying(_, stake) => stake.foot.moved(0, -stake.height / 2)
     :pruning(held) => held.cell
   }
@@ -144,7 +149,7 @@ pub fn App.chosen_cell(self) -> Cell? {
 // Chooses the most promising tip, or else the one that's `step` places to the right of the chosen
 // one.
 pub fn App.choose_tip(edit self, step: Int) {
-  plant = @diary.now
+  plant = @pot.diary.now
   best = plant.tips.first() else return @finish(:no_tip)
   ids = plant.tips.sorted_by(tip => (plant.vine.nodes[tip.node].at.x, tip.id)).map(tip => tip.id)
   next = if @mode is :pinching(id) and ids.find(id) is some(at) {
@@ -158,7 +163,7 @@ pub fn App.choose_tip(edit self, step: Int) {
 
 // Picks up the first stake, or else swaps the one in hand for the next.
 pub fn App.choose_stake(edit self) {
-  stakes = @diary.now.stakes
+  stakes = @plant().stakes
   if stakes.is_empty() { return @finish(:no_stakes) }
   next = if @mode is :carrying(index, _) { (index + 1) % stakes.size } else { 0 }
   @set_mode(:carrying(next, stakes[next]))
@@ -168,21 +173,21 @@ pub fn App.choose_stake(edit self) {
 pub fn App.carry(edit self, columns: Int, rows: Int) {
   :carrying(index, stake) = @mode else return
   foot = stake.foot.moved(columns, rows)
-  if @diary.now.vine.room.has(foot) and foot.row + 1 >= stake.height {
+  if @plant().vine.room.has(foot) and foot.row + 1 >= stake.height {
     @set_mode(:carrying(index, Stake { ..stake, foot }))
   }
 }
 
 // The shears start at the most promising tip, or else at the root.
 pub fn App.take_up_shears(edit self) {
-  plant = @diary.now
+  plant = @pot.diary.now
   node = plant.tips.first()?.node else 0
   @set_mode(:pruning(Shears(plant.vine, plant.vine.nodes[node].at.cell())))
 }
 
 pub fn App.move_shears(edit self, motion: Motion) {
   :pruning(held) = @mode else return
-  @set_mode(:pruning(held.after(@diary.now.vine, motion)))
+  @set_mode(:pruning(held.after(@plant().vine, motion)))
 }
 
 // Care is given at the clock's tick and no earlier, so the vine has to have caught up. This is
@@ -197,7 +202,7 @@ type Deadline =
 
 // Looks at the clock, since the machine may have slept. Returns whether care can be given now.
 fn App.get_ready(edit self, tick: Int, caught_up: Deadline) -> Bool {
-  claim kept_up(old @diary.now, tick) == @diary.now
+  claim kept_up(old @pot.diary.now, tick) == @pot.diary.now
 
   was_behind = @lag > 0
   @keep_up(tick)
@@ -207,7 +212,7 @@ fn App.get_ready(edit self, tick: Int, caught_up: Deadline) -> Bool {
 // Records the care, marks it to be saved, and lets go of what it was done to. Only the shears stay
 // in hand.
 fn App.tend(edit self, care: Care) {
-  @diary.record(:care(care))
+  @pot.diary.record(:care(care))
   @saved_tick = none
   @set_mode(
     if @mode is :pruning(held) {
@@ -220,22 +225,22 @@ fn App.tend(edit self, care: Care) {
 
 // Pinches the chosen tip or puts the stake down.
 pub fn App.confirm(edit self, tick: Int) {
-  claim kept_up(old @diary.now, tick) is some(present)
+  claim kept_up(old @pot.diary.now, tick) is some(present)
     and if present.tick >= tick and care_asked(old @mode, present) is some(care) {
-      next(present, :care(care)) == @diary.now and @needs_saving()
+      next(present, :care(care)) == @pot.diary.now and @needs_saving()
     } else {
-      @diary.now == present
+      @pot.diary.now == present
     }
 
   if not @get_ready(tick, caught_up: :with_the_key) { return }
   match @mode {
     :watching | :pruning(_) | :replaying(_) => {}
     :pinching(id) => {
-      is_bud = @diary.now.tips.any(tip => tip.id == id and tip.length == 0)
+      is_bud = @plant().tips.any(tip => tip.id == id and tip.length == 0)
       @tend(:pinch(id))
       @messages.add(if is_bud { :bud_rubbed_out } else { :pinched })
     }
-    :carrying(index, stake) => if @diary.now.vine.room.fits(stake) {
+    :carrying(index, stake) => if @plant().vine.room.fits(stake) {
       @tend(:move_stake(index, stake.foot))
       @messages.add(:stake_placed)
     } else {
@@ -256,16 +261,16 @@ spec fn care_asked(mode: Mode, plant: Plant) -> Care? {
 // Cuts the chosen piece, or asks first if that's a large cut and it hasn't asked yet. It's done at
 // this tick, and only if the owner has seen what would fall now.
 pub fn App.cut(edit self, tick: Int) {
-  claim kept_up(old @diary.now, tick) is some(present)
+  claim kept_up(old @pot.diary.now, tick) is some(present)
     and if old @lag <= 0
         and present.tick >= tick
-        and cut_asked(old @mode, old @diary.now, present) is some(piece) {
-          next(present, :care(:cut(piece))) == @diary.now
+        and cut_asked(old @mode, old @pot.diary.now, present) is some(piece) {
+          next(present, :care(:cut(piece))) == @pot.diary.now
             and @needs_saving()
             and @mode is :pruning(held)
             and held.piece is none
         } else {
-          @diary.now == present
+          @pot.diary.now == present
         }
 
   if not @get_ready(tick, caught_up: :before_the_key) { return }
@@ -276,9 +281,9 @@ pub fn App.cut(edit self, tick: Int) {
   @messages.clear_notice()
   if held.stage is :unseen { return @set_stage(:held_back) }
 
-  fall = shears.fall(@diary.now, piece)
+  fall = shears.fall(@plant(), piece)
   if not fall.is_allowed { return }
-  if fall.is_large(@diary.now.vine) and held.stage is not :asking { return @set_stage(:asking) }
+  if fall.is_large(@plant().vine) and held.stage is not :asking { return @set_stage(:asking) }
   @tend(:cut(piece))
   @messages.add(:fell(fall.counts()))
 }
@@ -298,21 +303,21 @@ spec fn cut_asked(mode: Mode, shown: Plant, now: Plant) -> Size? {
 
 // Takes back the last cut, or says why it can't. It's done at this tick, which may be too late.
 pub fn App.take_back(edit self, tick: Int) {
-  claim kept_up(old @diary.now, tick) is some(present)
+  claim kept_up(old @pot.diary.now, tick) is some(present)
     and if old @lag <= 0 and present.tick >= tick and present.can_take_back() {
-      next(present, :care(:take_back)) == @diary.now
+      next(present, :care(:take_back)) == @pot.diary.now
         and @needs_saving()
         and if @mode is :pruning(held) { held.piece is none }
     } else {
-      @diary.now == present
+      @pot.diary.now == present
     }
 
   if not @get_ready(tick, caught_up: :before_the_key) { return }
-  if not @diary.now.can_take_back() { return @messages.add(why_not_taken_back(@diary)) }
+  if not @plant().can_take_back() { return @messages.add(why_not_taken_back(@pot.diary)) }
 
-  before = @diary.now
+  before = @pot.diary.now
   @tend(:take_back)
-  @messages.add(:came_back(gains(before, @diary.now)))
+  @messages.add(:came_back(gains(before, @plant())))
 }
 
 fn why_not_taken_back(past: Diary) -> Message {
@@ -342,14 +347,14 @@ pub fn App.start_replay(edit self, elapsed: Duration) {
   claim if @lag > 0 {
     @mode == old @mode
   } else {
-    @mode is :replaying(showing) and showing.replay == @diary.replay()
+    @mode is :replaying(showing) and showing.replay == @pot.diary.replay()
   }
 
   if @lag > 0 { return }
   showing = Showing {
-    replay: @diary.replay(),
-    first: @diary.start.tick,
-    last: @diary.now.tick,
+    replay: @pot.diary.replay(),
+    first: @pot.diary.start.tick,
+    last: @plant().tick,
     as_of: elapsed,
   }
 

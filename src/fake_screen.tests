@@ -3,9 +3,8 @@
 import extra/term_ui as ui
 import extra/tui
 import ./app { App }
-import ./diary { Diary }
 import ./geometry { Cell }
-import ./helpers { grown }
+import ./helpers { grown, potted }
 import ./plant { Plant }
 import ./room
 import ./shears { Shears }
@@ -17,14 +16,14 @@ pub data Screen { app: App, session: ui.Session, tick: Int, progress: Int = 0 }
 
 // The clock starts at the vine's own time.
 pub fn Screen.new(take app: App, columns: Int = 80, rows: Int = 24) -> Screen {
-  tick = app.diary.now.tick
+  tick = app.pot.diary.now.tick
   var screen = Screen { app, session: ui.Session.new((columns, rows)), tick }
   _ = screen.frame()
   screen
 }
 
 pub fn screen_with(plant: Plant, columns: Int = 80, rows: Int = 24) -> Screen {
-  Screen(App.new(Diary.new(plant)), columns, rows)
+  Screen(App.new(potted(plant)), columns, rows)
 }
 
 pub const first_noon = 3 * day + 12 * hour
@@ -41,7 +40,7 @@ pub fn older_screen() -> Screen {
   screen
 }
 
-pub fn Screen.plant(self) -> Plant { @app.diary.now }
+pub fn Screen.plant(self) -> Plant { @app.pot.diary.now }
 
 pub fn Screen.frame(edit self) -> tui.Frame {
   @session.render((edit provider) => with ui.View = edit provider {
@@ -97,6 +96,8 @@ pub fn Screen.cut_at(edit self, piece: Size) {
   expect @press("\r").contains(" fell.")
 }
 
-pub fn Screen.cuts(self) -> Int { @app.diary.events.count(event => event is :care(:cut(_))) }
+pub fn Screen.cuts(self) -> Int {
+  @app.pot.diary.events.count(event => event is :care(:cut(_)))
+}
 
 pub fn Screen.tips(self) -> List<Size> { @plant().tips.map(tip => tip.node) }

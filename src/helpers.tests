@@ -1,7 +1,9 @@
 import bytes { Bytes }
 import crc
+import ./diary { Diary }
 import ./geometry { Cell, Point }
 import ./plant { Plant }
+import ./pot { Pot }
 import ./room { Stake }
 import ./ticks
 import ./tip { Tip }
@@ -15,6 +17,9 @@ pub fn grown(drawing: Str, seed: Int, ticks: Int) -> Plant {
   live(edit plant, ticks)
   plant
 }
+
+// The plant with no past, kept by UTC.
+pub fn potted(plant: Plant) -> Pot { Pot { utc_offset: 0, diary: Diary.new(plant) } }
 
 pub fn live(edit plant: Plant, ticks: Int) {
   for _ in 0..ticks { plant.live_one_tick() }

@@ -129,15 +129,15 @@ fn plant_cutting(take drawn: Room) -> Pot {
   Pot { utc_offset, diary: Diary.new(cutting) }
 }
 
-fn save(home: Path, utc_offset: Int, edit app: App) {
+fn save(home: Path, edit app: App) {
   // The vine's files are replaced only if this copy has just found that it has their folder locked.
-  claim before pot.save(folder, _, _, _, _) { last lock.hold(folder) returned true }
+  claim before pot.save(folder, _, _, _) { last lock.hold(folder) returned true }
 
   {
     if lock.hold(home) {
-      pot.save(home, utc_offset, app.diary, edit app.ledger, edit app.messages)
+      pot.save(home, app.pot, edit app.ledger, edit app.messages)
     } else {
-      pot.save_aside(home, utc_offset, app.diary, edit app.ledger, edit app.messages)
+      pot.save_aside(home, app.pot, edit app.ledger, edit app.messages)
     }
   } catch e {
     fail Failure { message: "can't save the vine: {e}" }
@@ -147,28 +147,29 @@ fn save(home: Path, utc_offset: Int, edit app: App) {
 }
 
 // The vine goes on growing after a failure, and the save is tried again.
-fn autosave(home: Path, utc_offset: Int, edit app: App) {
+fn autosave(home: Path, edit app: App) {
   if app.needs_saving() and ui.every("save", if app.save_failed { 5s } else { 1ms }) {
-    save(home, utc_offset, edit app) catch _ { app.mark_save_failed() }
+    save(home, edit app) catch _ { app.mark_save_failed() }
   }
 }
 
 // The screen has gone, so any news goes to the terminal. Even a save that fails may have some.
-fn save_and_report(home: Path, utc_offset: Int, edit app: App) {
+fn save_and_report(home: Path, edit app: App) {
   var failure: Failure? = none
-  save(home, utc_offset, edit app) catch e { failure = e }
+  save(home, edit app) catch e { failure = e }
   for entry in app.messages.news { io.print_error("vine: {entry.message.words()}") }
   if take failure is some(e) { fail e }
 }
 
 // Takes over the terminal, runs the view until it ends, and then puts the terminal back.
-fn run_on_screen(home: Path, utc_offset: Int, edit app: App) -> ui.Ending {
+fn run_on_screen(home: Path, edit app: App) -> ui.Ending {
   (ending, received) = terminal.full_screen(time_to_stop, screen => with ScreenIo = screen.io() {
     options = ui.Options { uses_mouse: false, uses_alt: false }
     ui.run(edit app, options, (edit draft, edit provider) => with ui.View = edit provider {
       now = Clock.now()
-      view.show(edit draft, ticks.at(now, utc_offset), ticks.progress(now, utc_offset))
-      autosave(home, utc_offset, edit draft)
+      (tick, progress) = (draft.pot.tick_at(now), draft.pot.progress_at(now))
+      view.show(edit draft, tick, progress)
+      autosave(home, edit draft)
     })
   }) catch e {
     fail Failure { message: "can't use the terminal: {e}" }
@@ -184,11 +185,13 @@ fn run(options: Options) -> ui.Ending {
   // and it runs by the clock that it came with.
   claim before pot.load(folder, _) { lock_home(folder) returned _ }
   claim before App.new(opened, _) {
-    any find_or_plant returned found { found.0.diary == opened }
+    any find_or_plant returned found { found.0 == opened }
   }
 
-  claim before run_on_screen(folder, offset, _) {
-    any find_or_plant(from, _, _) returned found { from == folder and found.0.utc_offset == offset }
+  claim before run_on_screen(folder, shown) {
+    any find_or_plant(from, _, _) returned found {
+      from == folder and found.0.utc_offset == shown.pot.utc_offset
+    }
   }
 
   if options.preview is some(days) {
@@ -199,12 +202,12 @@ fn run(options: Options) -> ui.Ending {
   home = home_folder(options.home)
   lock_home(home)
   var ledger = Ledger()
-  (Pot { utc_offset, diary }, notice) = find_or_plant(home, options.room, edit ledger)
-  var app = App.new(diary, notice)
+  (planted, notice) = find_or_plant(home, options.room, edit ledger)
+  var app = App.new(planted, notice)
   app.ledger = ledger
-  app.keep_up(ticks.at(Clock.now(), utc_offset))
-  ending = run_on_screen(home, utc_offset, edit app)
-  save_and_report(home, utc_offset, edit app)
+  app.keep_up(app.pot.tick_at(Clock.now()))
+  ending = run_on_screen(home, edit app)
+  save_and_report(home, edit app)
   ending
 }
 

@@ -1,9 +1,8 @@
 // When a message is on the status line, and for how long.
 import ./app { App }
-import ./diary { Diary }
 import ./fake_screen { Screen, screen_with, young_screen }
 import ./geometry { Cell }
-import ./helpers { Sketch, grown, shelved }
+import ./helpers { Sketch, grown, potted, shelved }
 import ./plant { Plant }
 import ./room
 import ./ticks { hour, week }
@@ -52,7 +51,7 @@ test "whatever was showing, a key's notice stays for five seconds from that key"
 test "whatever else there is to say, a notice is seen for five seconds before it goes" (
   troubles: [Trouble; 8],
 ) {
-  var screen = Screen(App.new(Diary.new(grown("@:", 1, 0)), :spare_used), 80, 4), seconds_seen = 0
+  var screen = Screen(App.new(potted(grown("@:", 1, 0)), :spare_used), 80, 4), seconds_seen = 0
   for second in 0..20 {
     screen.app.mark_saved()
     screen.tick = screen.plant().tick
@@ -73,7 +72,7 @@ test "whatever else there is to say, a notice is seen for five seconds before it
 
 test "news of a rescue outlasts a long catching up" {
   var screen = young_screen()
-  screen.app = App.new(screen.app.diary, :spare_used)
+  screen.app = App.new(screen.app.pot, :spare_used)
   screen.tick += 8 * week
   screen.app.keep_up(screen.tick)
 

@@ -8,10 +8,15 @@ import sha256
 import ./diary { Diary, Event }
 import ./messages { Messages }
 import ./plant { Plant }
+import ./ticks
 
 // The sun keeps to the clock that the vine was planted by, which is `utc_offset` seconds ahead of
 // UTC.
 pub data Pot { utc_offset: Int, diary: Diary }
+
+pub fn Pot.tick_at(self, time: Moment) -> Int { ticks.at(time, @utc_offset) }
+
+pub fn Pot.progress_at(self, time: Moment) -> Int { ticks.progress(time, @utc_offset) }
 
 data Saved { utc_offset: Int, start: Plant, events: List<Event> }
 Saved is Bytes { is_saved = true }
@@ -20,8 +25,13 @@ pub data Damaged {}
 
 // The bytes start with a checksum, since a damaged number could otherwise pass for a different
 // vine.
-fn encode(utc_offset: Int, diary: Diary) -> List<u8> {
-  body = bytes.encode(Saved { utc_offset, start: diary.start, events: diary.events })
+fn encode(pot: Pot) -> List<u8> {
+  body = bytes.encode(Saved {
+    utc_offset: pot.utc_offset,
+    start: pot.diary.start,
+    events: pot.diary.events,
+  })
+
   concat([crc.crc32(0, body).be_bytes(), body])
 }
 
@@ -90,14 +100,8 @@ fn read_if_there(path: Path) -> List<u8>? {
 }
 
 // The spare is written first, so that it's never older than the file that it stands in for.
-pub fn save(
-  folder: Path,
-  utc_offset: Int,
-  diary: Diary,
-  edit ledger: Ledger,
-  edit messages: Messages,
-) {
-  contents = encode(utc_offset, diary)
+pub fn save(folder: Path, pot: Pot, edit ledger: Ledger, edit messages: Messages) {
+  contents = encode(pot)
 
   // A save that fails may still have written either file.
   ledger.note_own(contents)
@@ -106,7 +110,7 @@ pub fn save(
     if read_if_there(path) is some(present) and not ledger.is_own(present) {
       seed = unpack(present)?.start.seed
       name = keep(folder, if seed is none { "damaged" } else { "earlier" }, present)
-      if seed == diary.now.seed { messages.add(:other_save_kept(name)) }
+      if seed == pot.diary.now.seed { messages.add(:other_save_kept(name)) }
     }
 
     io.save(path, contents)
@@ -114,14 +118,8 @@ pub fn save(
 }
 
 // Saves the vine as an earlier one, and leaves the two files to the copy that has the folder.
-pub fn save_aside(
-  folder: Path,
-  utc_offset: Int,
-  diary: Diary,
-  edit ledger: Ledger,
-  edit messages: Messages,
-) {
-  contents = encode(utc_offset, diary)
+pub fn save_aside(folder: Path, pot: Pot, edit ledger: Ledger, edit messages: Messages) {
+  contents = encode(pot)
   ledger.note_own(contents)
   messages.add(:saved_aside(keep(folder, "earlier", contents)))
 }

@@ -7,12 +7,12 @@ import ./ticks { day, hour, week }
 
 test "r replays the week in a minute, and changes nothing" {
   var screen = older_screen()
-  before = screen.app.diary
+  before = screen.app.pot.diary
   expect screen.press("r").contains("Replay ┄") and screen.app.shown().tick == screen.tick - week
   expect screen.wait(30s).contains("Day 11, night")
     and screen.app.shown().tick == screen.tick - week / 2
   expect screen.wait(29s).contains("Replay ━")
-  expect screen.wait(1s).contains("that's today") and screen.app.diary == before
+  expect screen.wait(1s).contains("that's today") and screen.app.pot.diary == before
 }
 
 test "a replay runs right up to the present before it ends" {
@@ -67,7 +67,7 @@ test "a replay shows the branch until the moment of the cut, and ends at today" 
   after = screen.plant()
   screen.pass(2 * day)
 
-  var replay = screen.app.diary.replay()
+  var replay = screen.app.pot.diary.replay()
   replay.play_until(day - 1)
   expect diary.after(replay.plant, :tick) == before
   replay.play_until(day)
@@ -85,7 +85,7 @@ test "a replay shows the gap for as long as it was there" {
     screen.pass(1)
   }
 
-  var replay = screen.app.diary.replay()
+  var replay = screen.app.pot.diary.replay()
   for plant in seen {
     replay.play_until(plant.tick)
     expect replay.plant == plant

@@ -16,7 +16,7 @@ test "u brings the branch back, once, and leaves the shears with nothing chosen"
   expect tally(screen.plant()) == (28, 8, 10_001) and screen.tips() == [20, 28]
   expect screen.shears() == Shears { cell, piece: none }
   expect screen.press("\ru").contains("There's no cut to take back.")
-  expect screen.app.diary.events == [:care(:cut(15)), :care(:take_back)]
+  expect screen.app.pot.diary.events == [:care(:cut(15)), :care(:take_back)]
 
   for _ in 0..2 { screen.pass(week) }
   live(edit uncut, 2 * week)
@@ -38,8 +38,8 @@ test "only the last cut can be taken back" {
   expect screen.plant().vine.stored == 3750
   _ = screen.press("u")
   expect tally(screen.plant()) == (20, 6, 7500) and screen.tips() == [20]
-  before = screen.app.diary
-  expect screen.press("u").contains("no cut to take back") and screen.app.diary == before
+  before = screen.app.pot.diary
+  expect screen.press("u").contains("no cut to take back") and screen.app.pot.diary == before
 }
 
 test "u only withdraws a large cut's question, and doesn't ask before it takes one back" {
@@ -80,8 +80,8 @@ test "u works for an hour, and the help line has it for that long, within 80 col
     expect screen.plant().vine.stored == stored + 2501
   } else {
     screen.pass(1)
-    before = screen.app.diary
-    expect screen.press("u").contains("too late") and screen.app.diary == before
+    before = screen.app.pot.diary
+    expect screen.press("u").contains("too late") and screen.app.pot.diary == before
   }
 
   expect not screen.text().contains("undo")
@@ -101,7 +101,7 @@ test "on a vine that has never been cut, u says so, and that doesn't hide the ne
   screen.choose(7)
   held = screen.shears()
   expect screen.press("u").contains("There's no cut to take back.") and screen.shears() == held
-  expect screen.press("\r").contains("(y/n)") and screen.app.diary.events.is_empty()
+  expect screen.press("\r").contains("(y/n)") and screen.app.pot.diary.events.is_empty()
 }
 
 test "u does nothing during a replay, or with a tip chosen or a stake in hand" {
@@ -110,8 +110,8 @@ test "u does nothing during a replay, or with a tip chosen or a stake in hand" {
   screen.pass(hour)
   screen.cut_at(15)
   busy = screen.press("\x1b" + each("r", "p", "s"))
-  before = screen.app.diary
-  expect not busy.contains("undo") and screen.press("u") == busy and screen.app.diary == before
+  before = screen.app.pot.diary
+  expect not busy.contains("undo") and screen.press("u") == busy and screen.app.pot.diary == before
   expect screen.press("\x1bu").contains("came back")
 }
 
@@ -128,7 +128,7 @@ test "u says so if a shelf has come between the stump and the branch" {
   var screen = screen_with(spanning(15).plant())
   screen.cut_at(15)
   screen.pass(hour - 1)
-  before = screen.app.diary
+  before = screen.app.pot.diary
   expect screen.press("u").contains("the stump has sagged, and something is in the way.")
-  expect screen.app.diary == before
+  expect screen.app.pot.diary == before
 }

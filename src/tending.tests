@@ -12,7 +12,8 @@ test "p marks a tip, the arrows go round the tips, and Enter pinches the marked 
   expect screen.press("l".repeat(count - 1)) == first
 
   :pinching(id) = screen.app.mode else panic("no tip is chosen")
-  expect screen.press("\r").contains("Pinched") and screen.app.diary.events == [:care(:pinch(id))]
+  expect screen.press("\r").contains("Pinched")
+    and screen.app.pot.diary.events == [:care(:pinch(id))]
   expect screen.app.needs_saving() and screen.wait(6s).contains("Day 4")
 }
 

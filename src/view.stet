@@ -29,7 +29,7 @@ pub fn show(edit app: App, tick: Int, progress: Int) {
   }
 
   // Until the next beat, the vine may be a tick behind the clock.
-  is_live = tick == app.diary.now.tick and app.mode is not :replaying(_)
+  is_live = tick == app.plant().tick and app.mode is not :replaying(_)
   ui.with_size(
     (columns, rows) => show_room(edit app, columns, rows, if is_live { progress } else { 0 })
   )
@@ -58,9 +58,9 @@ fn show_help(app: App) {
 
 // Centers the picture. If it's too large, this shows a part, which the arrow keys move.
 fn show_room(edit app: App, columns: Int, rows: Int, progress: Int) {
-  focus = app.chosen_cell() else app.looking_at else middle_of(app.diary.now)
-  left = margin(app.diary.now.vine.room.columns, columns, focus.column)
-  top = margin(app.diary.now.vine.room.rows, rows, focus.row)
+  focus = app.chosen_cell() else app.looking_at else middle_of(app.plant())
+  left = margin(app.plant().vine.room.columns, columns, focus.column)
+  top = margin(app.plant().vine.room.rows, rows, focus.row)
   ui.canvas((edit frame) => {
     drawn = picture.draw(app.shown(), progress, highlight(app))
     paste(drawn, left, top, edit frame)
@@ -101,7 +101,7 @@ fn watching_keys(edit app: App, tick: Int) {
 }
 
 // The help line lists u only then, and shortens other keys' labels to make room.
-fn has_fresh_cut(app: App) -> Bool { app.diary.now.fresh_cut is not none }
+fn has_fresh_cut(app: App) -> Bool { app.plant().fresh_cut is not none }
 
 fn take_back_key(edit app: App, tick: Int) {
   if ui.is_pressed(:char('u'), help: if has_fresh_cut(app) { "undo cut" } else { "" }) {
@@ -133,7 +133,7 @@ fn carrying_keys(edit app: App, tick: Int) {
 }
 
 fn pruning_keys(edit app: App, tick: Int, stage: Stage) {
-  if stage is :unseen and ui.after("marks {app.diary.now.tick}", time_to_see) { app.ready_shears() }
+  if stage is :unseen and ui.after("marks {app.plant().tick}", time_to_see) { app.ready_shears() }
   (next, back) = if has_fresh_cut(app) {
     ("next", "to fork")
   } else {
@@ -179,7 +179,7 @@ fn arrow() -> (Int, Int)? {
 
 fn highlight(app: App) -> picture.Highlight {
   if app.mode is :carrying(_, stake) { return :stake(stake) }
-  if app.mode is :pruning(held) { return :shears(held.cell, held.falling(app.diary.now.vine)) }
+  if app.mode is :pruning(held) { return :shears(held.cell, held.falling(app.plant().vine)) }
   if app.chosen_cell() is some(cell) { :tip(cell) } else { :nothing }
 }
 
@@ -204,7 +204,7 @@ fn status(app: App) -> Text {
   shown = app.shown_messages()
   if not shown.is_empty() { return shown.map(entry => entry.message.words()).join(" ") }
 
-  plant = app.diary.now
+  plant = app.plant()
   if app.save_failed {
     // The shears still work, so their counts and their question can't wait.
     if app.mode is :pruning(held) and held.piece is not none and app.lag <= 0 {

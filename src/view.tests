@@ -69,7 +69,7 @@ test "nothing is done to the vine in its past" {
   _ = screen.press("s")
   screen.tick += 3 * week
   expect screen.press("\r").contains("Catching up")
-    and screen.app.diary.events.all(event => event is :tick)
+    and screen.app.pot.diary.events.all(event => event is :tick)
 }
 
 test "the key that ends a long catching up can pinch or move a stake, but not cut or take back" {
@@ -79,7 +79,7 @@ test "the key that ends a long catching up can pinch or move a stake, but not cu
   expect screen.press(choice).contains("Catching up")
   _ = screen.press(key)
   expect screen.plant().tick == screen.tick and not screen.status().contains("no cut")
-  expect screen.app.diary.events.count(event => event is :care(_)) == care
+  expect screen.app.pot.diary.events.count(event => event is :care(_)) == care
 }
 
 test "it says so if the clock goes back" {
@@ -100,7 +100,7 @@ test "Esc leaves the vine as it was" {
   var screen = young_screen()
   before = screen.text()
   _ = screen.press(each("pl", "sllk", "cHbc"))
-  expect screen.press("\x1b") == before and screen.app.diary.events.is_empty()
+  expect screen.press("\x1b") == before and screen.app.pot.diary.events.is_empty()
 }
 
 test "whatever is pressed, the thing in hand is in the room" (choices: [u8; 30]) {
