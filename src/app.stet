@@ -4,7 +4,7 @@ import ./diary { Care, Diary, Replay, left_alone, next }
 import ./geometry { Cell }
 import ./messages { Entry, Message, Messages, Occasion }
 import ./plant { Plant }
-import ./pot { Ledger, Pot }
+import ./pot { Pot }
 import ./room { Stake }
 import ./shears { Motion, Shears, Stage }
 import ./ticks { day, week }
@@ -43,7 +43,6 @@ pub type App {
   // itself.
   saved_tick: Int? = none,
   pub readonly save_failed: Bool = false,
-  pub ledger: Ledger = Ledger(),
 }
   // Looking, choosing, carrying and replaying leave the vine alone.
   claim every method except [keep_up, get_ready, tend, confirm, cut, take_back] {

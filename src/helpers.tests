@@ -21,6 +21,18 @@ pub fn grown(drawing: Str, seed: Int, ticks: Int) -> Plant {
 // The plant with no past, kept by UTC.
 pub fn potted(plant: Plant) -> Pot { Pot { utc_offset: 0, diary: Diary.new(plant) } }
 
+// A vine in the built-in room, which has had a pinch and a stake moved each day.
+pub fn tended(days: Int) -> Pot {
+  var pot = potted(grown(room.study, 1, 0))
+  for today in 1..=days {
+    pot.diary.catch_up(today * ticks.day)
+    pot.diary.record(:care(:pinch(pot.diary.now.tips[0].id)))
+    pot.diary.record(:care(:move_stake(1, Cell { column: 46 + today % 4, row: 20 })))
+  }
+
+  pot
+}
+
 pub fn live(edit plant: Plant, ticks: Int) {
   for _ in 0..ticks { plant.live_one_tick() }
 }

@@ -6,7 +6,7 @@ import server/scenarios {
   HostProcess, becomes_true, read_file_bytes, run_command, start_command, write_file,
 }
 import ./diary { Care }
-import ./pot { Ledger }
+import ./home { Home }
 
 pub fn start(arguments: Str = "--home pot") -> HostProcess {
   start_command(arguments, has_terminal: true)
@@ -85,8 +85,8 @@ pub fn files_named(prefix: Str) -> List<List<u8>> {
 // What the owner has done to the vine in this save, which is opened as README.md says.
 pub fn care_in(contents: [u8]) -> List<Care> {
   write_file("elsewhere/vine.pot", contents)
-  var ledger = Ledger()
-  :sound(found) = pot.load("elsewhere", edit ledger) else panic("it doesn't open")
+  var elsewhere = Home("elsewhere")
+  :sound(found) = elsewhere.load() else panic("it doesn't open")
   found.diary.events.filter_map(event => if event is :care(care) { care } else { none })
 }
 

@@ -12,11 +12,12 @@ import extra/term_ui as ui
 import extra/tui
 import ./app { App }
 import ./diary { Diary }
+import ./home { Damaged, Home }
 import ./lock { Lock }
 import ./messages { Message }
 import ./picture
 import ./plant { Plant }
-import ./pot { Ledger, Pot }
+import ./pot { Pot }
 import ./room { Room }
 import ./ticks
 import ./view
@@ -74,10 +75,10 @@ fn home_folder(chosen: cli.File?) -> Path {
   } else fail Failure { message: "HOME isn't set, so say where to keep the vine with --home" }
 }
 
-fn lock_home(home: Path) {
-  claim if succeeds { lock.hold(home) returned true }
+fn lock_home(folder: Path) {
+  claim if succeeds { lock.hold(folder) returned true }
 
-  is_held = lock.hold(home) catch e {
+  is_held = lock.hold(folder) catch e {
     fail Failure { message: "can't open the vine's folder: {e}" }
   }
 
@@ -87,22 +88,22 @@ fn lock_home(home: Path) {
 }
 
 // Also returns what to tell the owner.
-fn find_or_plant(home: Path, room_file: cli.File?, edit ledger: Ledger) -> (Pot, Message?) {
+fn find_or_plant(edit home: Home, room_file: cli.File?) -> (Pot, Message?) {
   // A saved vine is taken just as it was, with its own clock, and is never planted over.
   claim if succeeds {
-    any pot.load(folder, _) returned found {
-      folder == home
+    any Home.load(from) returned found {
+      from.folder == home.folder
         and (found is :nothing or found == :sound(result.0) or found == :rescued(result.0))
     }
   }
 
-  claim before plant_cutting(_) { last pot.load returned :nothing }
+  claim before plant_cutting(_) { last Home.load returned :nothing }
 
   drawn = read_room(room_file)
-  found = pot.load(home, edit ledger) catch e {
+  found = home.load() catch e {
     fail Failure {
       message: match e {
-        pot.Damaged(_) => "{pot.file_in(home).display()} is damaged, or is from a later version, and has no good spare. It's been left alone"
+        Damaged(_) => "{home.file().display()} is damaged, or is from a later version, and has no good spare. It's been left alone"
         io.Error(reason) => "can't open the vine: {reason}"
       },
     }
@@ -129,47 +130,41 @@ fn plant_cutting(take drawn: Room) -> Pot {
   Pot { utc_offset, diary: Diary.new(cutting) }
 }
 
-fn save(home: Path, edit app: App) {
-  // The vine's files are replaced only if this copy has just found that it has their folder locked.
-  claim before pot.save(folder, _, _, _) { last lock.hold(folder) returned true }
+// The vine while the program is open, and where it's saved.
+data Visit { app: App, home: Home }
 
-  {
-    if lock.hold(home) {
-      pot.save(home, app.pot, edit app.ledger, edit app.messages)
-    } else {
-      pot.save_aside(home, app.pot, edit app.ledger, edit app.messages)
-    }
-  } catch e {
+fn Visit.save(edit self) {
+  @home.save(@app.pot, edit @app.messages) catch e {
     fail Failure { message: "can't save the vine: {e}" }
   }
 
-  app.mark_saved()
+  @app.mark_saved()
 }
 
 // The vine goes on growing after a failure, and the save is tried again.
-fn autosave(home: Path, edit app: App) {
-  if app.needs_saving() and ui.every("save", if app.save_failed { 5s } else { 1ms }) {
-    save(home, edit app) catch _ { app.mark_save_failed() }
+fn Visit.autosave(edit self) {
+  if @app.needs_saving() and ui.every("save", if @app.save_failed { 5s } else { 1ms }) {
+    @save() catch _ { @app.mark_save_failed() }
   }
 }
 
 // The screen has gone, so any news goes to the terminal. Even a save that fails may have some.
-fn save_and_report(home: Path, edit app: App) {
+fn Visit.save_and_report(edit self) {
   var failure: Failure? = none
-  save(home, edit app) catch e { failure = e }
-  for entry in app.messages.news { io.print_error("vine: {entry.message.words()}") }
+  @save() catch e { failure = e }
+  for entry in @app.messages.news { io.print_error("vine: {entry.message.words()}") }
   if take failure is some(e) { fail e }
 }
 
 // Takes over the terminal, runs the view until it ends, and then puts the terminal back.
-fn run_on_screen(home: Path, edit app: App) -> ui.Ending {
+fn run_on_screen(edit visit: Visit) -> ui.Ending {
   (ending, received) = terminal.full_screen(time_to_stop, screen => with ScreenIo = screen.io() {
     options = ui.Options { uses_mouse: false, uses_alt: false }
-    ui.run(edit app, options, (edit draft, edit provider) => with ui.View = edit provider {
+    ui.run(edit visit, options, (edit draft, edit provider) => with ui.View = edit provider {
       now = Clock.now()
-      (tick, progress) = (draft.pot.tick_at(now), draft.pot.progress_at(now))
-      view.show(edit draft, tick, progress)
-      autosave(home, edit draft)
+      (tick, progress) = (draft.app.pot.tick_at(now), draft.app.pot.progress_at(now))
+      view.show(edit draft.app, tick, progress)
+      draft.autosave()
     })
   }) catch e {
     fail Failure { message: "can't use the terminal: {e}" }
@@ -183,14 +178,14 @@ fn run_on_screen(home: Path, edit app: App) -> ui.Ending {
 fn run(options: Options) -> ui.Ending {
   // The vine is read only after its folder has been locked. It's the one that the app starts with,
   // and it runs by the clock that it came with.
-  claim before pot.load(folder, _) { lock_home(folder) returned _ }
+  claim before Home.load(from) { lock_home(from.folder) returned _ }
   claim before App.new(opened, _) {
     any find_or_plant returned found { found.0 == opened }
   }
 
-  claim before run_on_screen(folder, shown) {
-    any find_or_plant(from, _, _) returned found {
-      from == folder and found.0.utc_offset == shown.pot.utc_offset
+  claim before run_on_screen(started) {
+    any find_or_plant(from, _) returned found {
+      from.folder == started.home.folder and found.0.utc_offset == started.app.pot.utc_offset
     }
   }
 
@@ -199,15 +194,14 @@ fn run(options: Options) -> ui.Ending {
     return :quit
   }
 
-  home = home_folder(options.home)
-  lock_home(home)
-  var ledger = Ledger()
-  (planted, notice) = find_or_plant(home, options.room, edit ledger)
-  var app = App.new(planted, notice)
-  app.ledger = ledger
-  app.keep_up(app.pot.tick_at(Clock.now()))
-  ending = run_on_screen(home, edit app)
-  save_and_report(home, edit app)
+  var home = Home(home_folder(options.home))
+  lock_home(home.folder)
+  (planted, notice) = find_or_plant(edit home, options.room)
+  now = planted.tick_at(Clock.now())
+  var visit = Visit { app: App.new(planted, notice), home }
+  visit.app.keep_up(now)
+  ending = run_on_screen(edit visit)
+  visit.save_and_report()
   ending
 }
 
