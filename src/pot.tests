@@ -1,7 +1,7 @@
+import ./geometry { Cell }
 import ./helpers { grown, potted, tally, tended }
 import ./room
 import ./ticks { day }
-import ./geometry { Cell }
 
 test "a saved vine comes back exactly, with its week" {
   pot = Pot { ..tended(each(0, 2, 20)), utc_offset: -3600 }

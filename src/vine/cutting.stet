@@ -1,0 +1,72 @@
+// Cutting a branch off.
+part of vine
+
+// What a cut took. `nodes` are all that the vine had before it, and `places` says where it left
+// each in the list, with none for those that fell.
+pub type Offcut {
+  pub readonly nodes: List<Node>,
+  pub readonly places: List<Size?>,
+  pub readonly stump: Size,
+  pub readonly energy: Size,
+}
+
+pub Offcut is Bytes
+
+// Each node but the root is the end of a piece of stem. A cut has to leave two leaves, without
+// which the vine could starve.
+pub fn Vine.can_cut(self, piece: Size) -> Bool {
+  0 < piece < @nodes.size and @without(piece).nodes.count(node => node.leaf is not none) >= 2
+}
+
+// Takes away a piece and all that grows from it. The leaves that go take their share of the store.
+pub fn Vine.cut(edit self, piece: Size) -> Offcut {
+  require @can_cut(piece)
+  claim is_cut(old self, piece, self)
+  claim is_offcut(old self, piece, self, result) and is_untouched(self, result)
+
+  (stump, leaves_before, stored_before) = (@nodes[piece].parent, @leaf_count(), @stored)
+  Remains { nodes, places } = @without(piece)
+  nodes_before = replace(edit @nodes, nodes)
+  @stored = @stored * @leaf_count() / leaves_before
+  Offcut { nodes: nodes_before, places, stump, energy: stored_before - @stored }
+}
+
+// What a cut would leave. `places` says where each of the vine's nodes would be in `nodes`, and has
+// none for those that would fall.
+data Remains { nodes: List<Node>, places: List<Size?> }
+
+fn Vine.without(self, first: Size) -> Remains {
+  require 0 < first < @nodes.size
+  claim result.places.size == @nodes.size and are_placed(@nodes, result.places, result.nodes)
+  claim every index, place in result.places { (place is none) == grows_from(@nodes, index, first) }
+  claim keeps_the_rest(@nodes, first, @nodes.size, result.nodes)
+  claim leaves_on(result.nodes) <= leaves_on(@nodes)
+  claim result.nodes.size > 0 and result.nodes[0] == @nodes[0] and are_joined(@room, result.nodes)
+
+  falling = @branch(first)
+  var nodes = List<Node>(), places = List<Size?>()
+  for index, node in @nodes {
+    invariant keeps_the_rest(@nodes, first, index, nodes)
+    invariant places.size == index and every done in 0..index {
+      if places[done] is some(place) {
+        place == staying(@nodes, first, done) and not grows_from(@nodes, done, first)
+      } else {
+        grows_from(@nodes, done, first)
+      }
+    }
+
+    invariant leaves_on(nodes) <= leaves_on(@nodes[..index])
+    invariant if index > 0 { nodes.size > 0 and nodes[0] == @nodes[0] }
+    invariant are_joined(@room, nodes)
+    invariant are_placed(@nodes, places, nodes)
+
+    if falling.has(index) {
+      places.push(none)
+    } else {
+      places.push(nodes.size)
+      nodes.push(Node { ..node, parent: places[node.parent] else panic("its parent stays too") })
+    }
+  }
+
+  Remains { nodes, places }
+}
