@@ -10,7 +10,7 @@ import ./support { Supports }
 import ./ticks { hour }
 import ./tip { Tip, promise }
 import ./vine {
-  Leaf, Offcut, Places, Vine, are_in_old_places, cost_of_growth, has_only_aged, has_only_grown,
+  Leaf, Offcut, Renumbering, Vine, are_in_old_places, cost_of_growth, has_only_aged, has_only_grown,
   has_regained, is_cut, is_offcut, is_untouched, leaf_cost, leaves_on, stem_cost,
 }
 import ./geometry { Cell }
@@ -224,14 +224,14 @@ pub fn Plant.cut(edit self, piece: Size) {
   is_at_fork = @vine.is_fork(@vine.nodes[piece].parent)
   (tips, first_bud) = (@tips, @next_tip_id)
   offcut = @vine.cut(piece)
-  @tips = tips.filter_map(tip => Tip { ..tip, node: try offcut.places[tip.node] })
-  prove @tips == spared(tips, offcut.places)
+  @tips = tips.filter_map(tip => Tip { ..tip, node: try offcut.uncut_to_cut[tip.node] })
+  prove @tips == spared(tips, offcut.uncut_to_cut)
   prove if has_spare_ids(old self) {
     every tip in @tips { tip.id < first_bud }
   }
 
   if not is_at_fork {
-    var node = offcut.places[offcut.stump] else panic("the stump stays")
+    var node = offcut.uncut_to_cut[offcut.stump] else panic("the stump stays")
     @sprout(node)
     for _ in 0..3 { node = @vine.nodes[node].parent }
     @sprout(node)
@@ -253,13 +253,13 @@ spec fn has_spare_ids(plant: Plant) -> Bool {
 }
 
 // The tips that a cut leaves, as they were before it.
-spec fn on_the_vine(tips: [Tip], places: [Size?]) -> [Tip] {
-  tips.filter(tip => places.get(tip.node) is some(some(_)))
+spec fn on_the_vine(tips: [Tip], uncut_to_cut: [Size?]) -> [Tip] {
+  tips.filter(tip => uncut_to_cut.get(tip.node) is some(some(_)))
 }
 
 // The same tips, at their nodes' new places.
-spec fn spared(tips: [Tip], places: [Size?]) -> [Tip] {
-  tips.filter_map(tip => if places.get(tip.node) is some(some(node)) {
+spec fn spared(tips: [Tip], uncut_to_cut: [Size?]) -> [Tip] {
+  tips.filter_map(tip => if uncut_to_cut.get(tip.node) is some(some(node)) {
     Tip { ..tip, node }
   } else {
     none
@@ -272,7 +272,7 @@ spec fn is_as_left(plant: Plant, cut: FreshCut) -> Bool {
     and plant.stakes == cut.stakes
     and plant.next_tip_id == cut.next_tip_id
     and plant.tips.filter(tip => not (cut.first_bud <= tip.id < cut.next_tip_id))
-      == spared(cut.tips, cut.offcut.places)
+      == spared(cut.tips, cut.offcut.uncut_to_cut)
 }
 
 pub fn Plant.can_take_back(self) -> Bool {
@@ -301,18 +301,18 @@ pub fn Plant.take_back(edit self) {
 
   if not @can_take_back() { return }
   cut = @fresh_cut.take() else panic("there's a cut to take back")
-  places = @vine.rejoin(cut.offcut)
+  renumbering = @vine.rejoin(cut.offcut)
 
   // The buds can't have grown, since `growing_time` is longer than `healing_time`. An id decides
   // how a tip circles, so theirs are given out again if they were the last.
   @tips.retain(tip => not (cut.first_bud <= tip.id < cut.next_tip_id))
   if @next_tip_id == cut.next_tip_id { @next_tip_id = cut.first_bud }
-  put_tips_back(edit @tips, cut, places)
+  put_tips_back(edit @tips, cut, renumbering)
 
   // What fell has missed any move of a stake.
   if @stakes == cut.stakes { return }
   for node in 0..@vine.nodes.size {
-    if not places.present.has(node) { check_hold(edit @vine, @stakes, node) }
+    if not renumbering.present_to_joined.has(node) { check_hold(edit @vine, @stakes, node) }
   }
 
   for edit tip in @tips {
@@ -321,39 +321,42 @@ pub fn Plant.take_back(edit self) {
 }
 
 // The tips' order settles ties, so each that fell goes back to the rank that it had.
-fn put_tips_back(edit tips: List<Tip>, cut: FreshCut, places: Places) {
-  spec is_at_once = old tips == spared(cut.tips, cut.offcut.places)
-    and places.former.size >= cut.offcut.places.size
-    and are_in_old_places(places.present, places.former, cut.offcut)
+fn put_tips_back(edit tips: List<Tip>, cut: FreshCut, renumbering: Renumbering) {
+  spec is_at_once = old tips == spared(cut.tips, cut.offcut.uncut_to_cut)
+    and renumbering.uncut_to_joined.size >= cut.offcut.uncut_to_cut.size
+    and are_in_old_places(renumbering.present_to_joined, renumbering.uncut_to_joined, cut.offcut)
   claim if is_at_once { tips == cut.tips }
 
-  for edit tip in tips { tip.node = places.present[tip.node] }
-  prove if is_at_once { tips == on_the_vine(cut.tips, cut.offcut.places) } by {
-    spared_tips_go_back(cut.tips, cut.offcut, places)
+  for edit tip in tips { tip.node = renumbering.present_to_joined[tip.node] }
+  prove if is_at_once { tips == on_the_vine(cut.tips, cut.offcut.uncut_to_cut) } by {
+    spared_tips_go_back(cut.tips, cut.offcut, renumbering)
   }
 
   for rank, tip in cut.tips {
     invariant if is_at_once {
-      tips == cut.tips[..rank] + on_the_vine(cut.tips[rank..], cut.offcut.places)
+      tips == cut.tips[..rank] + on_the_vine(cut.tips[rank..], cut.offcut.uncut_to_cut)
     }
 
-    if cut.offcut.places[tip.node] is not none { continue }
-    node = places.former[tip.node] else panic("all that fell is back")
+    if cut.offcut.uncut_to_cut[tip.node] is not none { continue }
+    node = renumbering.uncut_to_joined[tip.node] else panic("all that fell is back")
     tips.insert(min(rank, tips.size), Tip { ..tip, node })
   }
 }
 
-proof fn spared_tips_go_back(tips: [Tip], offcut: Offcut, places: Places) {
-  require places.former.size >= offcut.places.size
-  require are_in_old_places(places.present, places.former, offcut)
+proof fn spared_tips_go_back(tips: [Tip], offcut: Offcut, renumbering: Renumbering) {
+  require renumbering.uncut_to_joined.size >= offcut.uncut_to_cut.size
+  require are_in_old_places(renumbering.present_to_joined, renumbering.uncut_to_joined, offcut)
 
-  spec before = on_the_vine(tips, offcut.places)
-  claim spared(tips, offcut.places).size == before.size
-  claim every rank, tip in spared(tips, offcut.places) {
-    places.present.get(tip.node) is some(node) and Tip { ..tip, node } == before[rank]
+  spec before = on_the_vine(tips, offcut.uncut_to_cut)
+  claim spared(tips, offcut.uncut_to_cut).size == before.size
+  claim every rank, tip in spared(tips, offcut.uncut_to_cut) {
+    renumbering.present_to_joined.get(tip.node) is some(node)
+      and Tip { ..tip, node } == before[rank]
   }
 
-  if tips.size > 0 { spared_tips_go_back(tips[..tips.size - 1], offcut, places) }
+  if tips.size > 0 {
+    spared_tips_go_back(tips[..tips.size - 1], offcut, renumbering)
+  }
 }
 
 // A cut that's taken back at once leaves the very same plant, with no cut to take back.

@@ -1,5 +1,10 @@
 // The vine's body and its store of energy. Nothing outside this module can change either, so the
 // rules here hold whatever the tips, gravity and the owner try to do.
+//
+// A node is known by its place in the list, which changes as others go and come back. So a map
+// named `a_to_b` has an item for each node in list a, which is its place in list b, or none if it
+// isn't there. A vine is `uncut` just before a cut, `cut` just after it, `present` when the cut is
+// about to be taken back, and `joined` once it has been.
 part vine/growing, vine/cutting, vine/rejoining, vine/specs
 
 import bytes { Bytes }

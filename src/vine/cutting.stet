@@ -1,16 +1,17 @@
 // Cutting a branch off.
 part of vine
 
-// What a cut took. `nodes` are all that the vine had before it, and `places` says where it left
-// each in the list, with none for those that fell.
+// What a cut took. `nodes` are all that the uncut vine had, and `uncut_to_cut` has none for those
+// that fell.
 pub type Offcut {
   pub readonly nodes: List<Node>,
-  pub readonly places: List<Size?>,
+  pub readonly uncut_to_cut: List<Size?>,
   pub readonly stump: Size,
   pub readonly energy: Size,
 }
 
-pub Offcut is Bytes
+// Saved files have the field under its first name.
+pub Offcut is Bytes { uncut_to_cut as "places" }
 
 // Each node but the root is the end of a piece of stem. A cut has to leave two leaves, without
 // which the vine could starve.
@@ -25,30 +26,33 @@ pub fn Vine.cut(edit self, piece: Size) -> Offcut {
   claim is_offcut(old self, piece, self, result) and is_untouched(self, result)
 
   (stump, leaves_before, stored_before) = (@nodes[piece].parent, @leaf_count(), @stored)
-  Remains { nodes, places } = @without(piece)
+  Remains { nodes, uncut_to_cut } = @without(piece)
   nodes_before = replace(edit @nodes, nodes)
   @stored = @stored * @leaf_count() / leaves_before
-  Offcut { nodes: nodes_before, places, stump, energy: stored_before - @stored }
+  Offcut { nodes: nodes_before, uncut_to_cut, stump, energy: stored_before - @stored }
 }
 
-// What a cut would leave. `places` says where each of the vine's nodes would be in `nodes`, and has
-// none for those that would fall.
-data Remains { nodes: List<Node>, places: List<Size?> }
+// The nodes that a cut would leave.
+data Remains { nodes: List<Node>, uncut_to_cut: List<Size?> }
 
 fn Vine.without(self, first: Size) -> Remains {
   require 0 < first < @nodes.size
-  claim result.places.size == @nodes.size and are_placed(@nodes, result.places, result.nodes)
-  claim every index, place in result.places { (place is none) == grows_from(@nodes, index, first) }
+  claim result.uncut_to_cut.size == @nodes.size
+    and are_placed(@nodes, result.uncut_to_cut, result.nodes)
+  claim every index, place in result.uncut_to_cut {
+    (place is none) == grows_from(@nodes, index, first)
+  }
+
   claim keeps_the_rest(@nodes, first, @nodes.size, result.nodes)
   claim leaves_on(result.nodes) <= leaves_on(@nodes)
   claim result.nodes.size > 0 and result.nodes[0] == @nodes[0] and are_joined(@room, result.nodes)
 
   falling = @branch(first)
-  var nodes = List<Node>(), places = List<Size?>()
+  var nodes = List<Node>(), uncut_to_cut = List<Size?>()
   for index, node in @nodes {
     invariant keeps_the_rest(@nodes, first, index, nodes)
-    invariant places.size == index and every done in 0..index {
-      if places[done] is some(place) {
+    invariant uncut_to_cut.size == index and every done in 0..index {
+      if uncut_to_cut[done] is some(place) {
         place == staying(@nodes, first, done) and not grows_from(@nodes, done, first)
       } else {
         grows_from(@nodes, done, first)
@@ -58,15 +62,18 @@ fn Vine.without(self, first: Size) -> Remains {
     invariant leaves_on(nodes) <= leaves_on(@nodes[..index])
     invariant if index > 0 { nodes.size > 0 and nodes[0] == @nodes[0] }
     invariant are_joined(@room, nodes)
-    invariant are_placed(@nodes, places, nodes)
+    invariant are_placed(@nodes, uncut_to_cut, nodes)
 
     if falling.has(index) {
-      places.push(none)
+      uncut_to_cut.push(none)
     } else {
-      places.push(nodes.size)
-      nodes.push(Node { ..node, parent: places[node.parent] else panic("its parent stays too") })
+      uncut_to_cut.push(nodes.size)
+      nodes.push(Node {
+        ..node,
+        parent: uncut_to_cut[node.parent] else panic("its parent stays too"),
+      })
     }
   }
 
-  Remains { nodes, places }
+  Remains { nodes, uncut_to_cut }
 }

@@ -120,21 +120,21 @@ pub spec fn is_cut(before: Vine, piece: Int, now: Vine) -> Bool {
 }
 
 // How many of the first `end` nodes have a place after a cut.
-spec fn placed(places: [Size?], end: Int) -> Int {
-  places.first_items(max(end, 0)).count(place => place is not none)
+spec fn placed(uncut_to_cut: [Size?], end: Int) -> Int {
+  uncut_to_cut.first_items(max(end, 0)).count(place => place is not none)
 }
 
-// `now` is just those of the first nodes of `before` that have a place, in their order.
-spec fn are_placed(before: [Node], places: [Size?], now: [Node]) -> Bool {
-  places.size <= before.size
-    and now.size == placed(places, places.size)
-    and every index in 0..places.size {
-      if places[index] is some(place) {
-        place == placed(places, index)
-          and now.get(place) is some(node)
-          and before[index].parent < places.size
-          and places[before[index].parent] == node.parent
-          and before[index] == Node { ..node, parent: before[index].parent }
+// `cut` is just those of the first nodes of `uncut` that have a place, in their order.
+spec fn are_placed(uncut: [Node], uncut_to_cut: [Size?], cut: [Node]) -> Bool {
+  uncut_to_cut.size <= uncut.size
+    and cut.size == placed(uncut_to_cut, uncut_to_cut.size)
+    and every index in 0..uncut_to_cut.size {
+      if uncut_to_cut[index] is some(place) {
+        place == placed(uncut_to_cut, index)
+          and cut.get(place) is some(node)
+          and uncut[index].parent < uncut_to_cut.size
+          and uncut_to_cut[uncut[index].parent] == node.parent
+          and uncut[index] == Node { ..node, parent: uncut[index].parent }
       }
     }
 }
@@ -143,19 +143,19 @@ spec fn are_placed(before: [Node], places: [Size?], now: [Node]) -> Bool {
 pub spec fn is_offcut(before: Vine, piece: Int, now: Vine, offcut: Offcut) -> Bool {
   offcut.nodes == before.nodes
     and offcut.energy == before.stored - now.stored
-    and offcut.places.size == before.nodes.size
-    and every index, place in offcut.places {
+    and offcut.uncut_to_cut.size == before.nodes.size
+    and every index, place in offcut.uncut_to_cut {
       (place is none) == grows_from(before.nodes, index, piece)
     }
 }
 
 // The vine's nodes are still just as the cut left them.
 pub spec fn is_untouched(vine: Vine, offcut: Offcut) -> Bool {
-  offcut.places.size == offcut.nodes.size
+  offcut.uncut_to_cut.size == offcut.nodes.size
     and offcut.nodes.first() == vine.nodes.first()
-    and offcut.places.first() == some(some(0))
+    and offcut.uncut_to_cut.first() == some(some(0))
     and are_joined(vine.room, offcut.nodes)
-    and are_placed(offcut.nodes, offcut.places, vine.nodes)
+    and are_placed(offcut.nodes, offcut.uncut_to_cut, vine.nodes)
 }
 
 // ---- Putting a branch back
@@ -167,7 +167,7 @@ spec fn fallen(offcut: Offcut, end: Int) -> (Int, Int) {
 
   if end <= 1 { return (0, 0) }
   (pieces, leaves) = fallen(offcut, end - 1)
-  if offcut.places.get(end - 1) is not some(none) { return (pieces, leaves) }
+  if offcut.uncut_to_cut.get(end - 1) is not some(none) { return (pieces, leaves) }
   (pieces + 1, leaves + if offcut.nodes.get(end - 1)?.leaf is none { 0 } else { 1 })
 }
 
@@ -180,27 +180,28 @@ pub spec fn has_regained(before: Vine, offcut: Offcut, now: Vine) -> Bool {
     and pieces <= now.nodes.size - before.nodes.size <= pieces + 1
 }
 
-// Each of the first nodes of `before` has a place of its own in `now`, where it's as it was, and is
-// joined to the same parent.
-spec fn are_kept(before: [Node], places: [Size], now: [Node]) -> Bool {
-  places.size <= before.size and every index, place in places {
-    (index == 0 or places[index - 1] < place)
-      and now.get(place) is some(node)
-      and places.get(before[index].parent) == node.parent
-      and before[index] == Node { ..node, parent: before[index].parent }
+// Each of the first nodes of `present` has a place of its own in `joined`, where it's as it was,
+// and is joined to the same parent.
+spec fn are_kept(present: [Node], present_to_joined: [Size], joined: [Node]) -> Bool {
+  present_to_joined.size <= present.size and every index, place in present_to_joined {
+    (index == 0 or present_to_joined[index - 1] < place)
+      and joined.get(place) is some(node)
+      and present_to_joined.get(present[index].parent) == node.parent
+      and present[index] == Node { ..node, parent: present[index].parent }
   }
 }
 
-// Each of the offcut's first nodes that fell is in `now`, as it was and joined to the same parent.
-// It has moved only if it couldn't be joined where it was, and then not through anything solid.
-spec fn are_back(room: Room, offcut: Offcut, places: [Size?], now: [Node]) -> Bool {
-  every index in 1..places.size {
-    if offcut.places.get(index) is some(none) {
+// Each of the offcut's first nodes that fell is in `joined`, as it was and joined to the same
+// parent. It has moved only if it couldn't be joined where it was, and then not through anything
+// solid.
+spec fn are_back(room: Room, offcut: Offcut, uncut_to_joined: [Size?], joined: [Node]) -> Bool {
+  every index in 1..uncut_to_joined.size {
+    if offcut.uncut_to_cut.get(index) is some(none) {
       offcut.nodes.get(index) is some(was)
-        and places[index] is some(place)
-        and now.get(place) is some(node)
-        and now.get(node.parent) is some(parent)
-        and places.get(was.parent) == some(some(node.parent))
+        and uncut_to_joined[index] is some(place)
+        and joined.get(place) is some(node)
+        and joined.get(node.parent) is some(parent)
+        and uncut_to_joined.get(was.parent) == some(some(node.parent))
         and was == Node { ..node, parent: was.parent, at: was.at }
         and (node.at == was.at or not can_join(room, parent.at, was.at))
         and offcut.nodes.get(was.parent) is some(base)
@@ -214,9 +215,15 @@ spec fn are_back(room: Room, offcut: Offcut, places: [Size?], now: [Node]) -> Bo
 }
 
 // Each of the offcut's first nodes is back at the place in the list that it had before the cut.
-pub spec fn are_in_old_places(present: [Size], former: [Size?], offcut: Offcut) -> Bool {
-  every index in 0..former.size {
-    former[index] == index
-      and if offcut.places.get(index) is some(some(place)) { present.get(place) == index }
+pub spec fn are_in_old_places(
+  present_to_joined: [Size],
+  uncut_to_joined: [Size?],
+  offcut: Offcut,
+) -> Bool {
+  every index in 0..uncut_to_joined.size {
+    uncut_to_joined[index] == index
+      and if offcut.uncut_to_cut.get(index) is some(some(place)) {
+        present_to_joined.get(place) == index
+      }
   }
 }
