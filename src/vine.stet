@@ -155,3 +155,39 @@ pub fn Vine.branch(self, first: Size) -> List<Size> {
 pub fn Vine.is_fork(self, index: Size) -> Bool {
   @nodes[1..].count(node => node.parent == index) > 1
 }
+
+// Where a node of `before` is in this vine, which has grown from it, or none if it has died back.
+pub fn Vine.find_again(self, before: Vine, sought: Size) -> Size? {
+  @find_all_again(before.nodes[..=sought])[sought]
+}
+
+// The same for each of these nodes. If the vine has been cut since, what fell isn't looked for.
+// Nodes keep their order, and no two grow from the same parent in the same tick.
+fn Vine.find_all_again(self, before: [Node], before_to_cut: [Size?] = []) -> List<Size?> {
+  require before.size > 0
+  claim result.size == before.size and are_found(result, before_to_cut, @nodes.size)
+
+  spec is_as_cut = before_to_cut.size == before.size
+    and before_to_cut[0] == 0
+    and are_placed(before, before_to_cut, @nodes)
+  claim if is_as_cut { result == before_to_cut }
+
+  var before_to_now: List<Size?> = [0], next: Size = 1
+  for index in 1..before.size {
+    invariant before_to_now.size == index and next == placed(before_to_now, index)
+    invariant are_found(before_to_now, before_to_cut, @nodes.size)
+    invariant if is_as_cut { before_to_now == before_to_cut[..index] }
+
+    if before_to_cut.get(index) is not some(none)
+        and @nodes.get(next) is some(now)
+        and now.born == before[index].born
+        and before_to_now[before[index].parent] == now.parent {
+      before_to_now.push(next)
+      next += 1
+    } else {
+      before_to_now.push(none)
+    }
+  }
+
+  before_to_now
+}

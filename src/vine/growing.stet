@@ -155,21 +155,3 @@ pub fn Vine.wither(edit self, gone: Size) -> Bool {
 pub fn renumbered(index: Size, gone: Size) -> Size {
   if index > gone { index - 1 } else { index }
 }
-
-// Where a node of `before` is in this vine, which has grown from it, or none if it has died back.
-// Nodes keep their order, and no two grow from the same parent in the same tick.
-pub fn Vine.find_again(self, before: Vine, sought: Size) -> Size? {
-  var before_to_now: List<Size?> = [0], next: Size = 1
-  for node in before.nodes[1..=sought] {
-    if @nodes.get(next) is some(now)
-        and now.born == node.born
-        and before_to_now[node.parent] == now.parent {
-      before_to_now.push(next)
-      next += 1
-    } else {
-      before_to_now.push(none)
-    }
-  }
-
-  before_to_now[sought]
-}

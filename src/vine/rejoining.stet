@@ -20,97 +20,116 @@ pub fn Vine.rejoin(edit self, offcut: Offcut) -> Renumbering {
       and are_in_old_places(result.present_to_joined, result.uncut_to_joined, offcut)
   }
 
-  (nodes, renumbering) = @with_branch(offcut) else panic("it can be joined on")
+  Joined { nodes, present_to_joined, uncut_to_joined } =
+    @with_branch(offcut) else panic("it can be joined on")
   @nodes = nodes
   @stored += offcut.energy
-  renumbering
+  Renumbering { present_to_joined, uncut_to_joined }
 }
 
-// The nodes with a branch back among them, or none if it can't be joined on. Their order decides
-// where buds wake, so it's the one from before the cut, followed by what has grown since.
-fn Vine.with_branch(self, offcut: Offcut) -> (List<Node>, Renumbering)? {
-  claim if result is some((nodes, _)) {
-    nodes.size > 0 and nodes[0] == @nodes[0] and are_joined(@room, nodes)
+// The nodes with a branch back among them, as they're put together.
+data Joined { nodes: List<Node>, present_to_joined: List<Size>, uncut_to_joined: List<Size?> }
+
+// Returns none if the branch can't be joined on. The nodes' order decides where buds wake, so it's
+// the one from before the cut, followed by what has grown since.
+fn Vine.with_branch(self, offcut: Offcut) -> Joined? {
+  claim if result is some(joined) {
+    joined.nodes.size > 0 and joined.nodes[0] == @nodes[0] and are_joined(@room, joined.nodes)
   }
 
-  claim if result is some((nodes, renumbering)) {
-    renumbering.present_to_joined.size == @nodes.size
-      and are_kept(@nodes, renumbering.present_to_joined, nodes)
-      and renumbering.uncut_to_joined.size >= offcut.nodes.size
-      and are_back(@room, offcut, renumbering.uncut_to_joined, nodes)
+  claim if result is some(joined) {
+    joined.present_to_joined.size == @nodes.size
+      and are_kept(@nodes, joined.present_to_joined, joined.nodes)
+      and joined.uncut_to_joined.size >= offcut.nodes.size
+      and are_back(@room, offcut, joined.uncut_to_joined, joined.nodes)
   }
 
   spec lost = fallen(offcut, offcut.nodes.size)
-  claim if result is some((nodes, _)) {
-    leaves_on(nodes) == leaves_on(@nodes) + lost.1
-      and lost.0 <= nodes.size - @nodes.size <= lost.0 + 1
+  claim if result is some(joined) {
+    leaves_on(joined.nodes) == leaves_on(@nodes) + lost.1
+      and lost.0 <= joined.nodes.size - @nodes.size <= lost.0 + 1
   }
 
   claim if is_untouched(self, offcut) {
-    result is some((nodes, renumbering))
-      and nodes == offcut.nodes
-      and are_in_old_places(renumbering.present_to_joined, renumbering.uncut_to_joined, offcut)
+    result is some(joined)
+      and joined.nodes == offcut.nodes
+      and are_in_old_places(joined.present_to_joined, joined.uncut_to_joined, offcut)
   }
 
-  var nodes: List<Node> = [@nodes[0]]
-  var present_to_joined: List<Size> = [0]
-  var uncut_to_joined: List<Size?> = [0]
+  uncut_to_present = @find_all_again(offcut.nodes, offcut.uncut_to_cut)
+  var joined = Joined { nodes: [@nodes[0]], present_to_joined: [0], uncut_to_joined: [0] }
   for index in 1..offcut.nodes.size {
-    invariant nodes.size > 0 and nodes[0] == @nodes[0] and are_joined(@room, nodes)
-    invariant present_to_joined.size > 0 and are_kept(@nodes, present_to_joined, nodes)
-    invariant uncut_to_joined.size == index and are_back(@room, offcut, uncut_to_joined, nodes)
-    invariant leaves_on(nodes)
-      == leaves_on(@nodes[..present_to_joined.size]) + fallen(offcut, index).1
+    spec kept = joined.present_to_joined.size
+
+    invariant joined.nodes.size > 0
+      and joined.nodes[0] == @nodes[0]
+      and are_joined(@room, joined.nodes)
+    invariant kept > 0
+      and kept == placed(uncut_to_present, index)
+      and are_kept(@nodes, joined.present_to_joined, joined.nodes)
+    invariant joined.uncut_to_joined.size == index
+      and are_back(@room, offcut, joined.uncut_to_joined, joined.nodes)
+    invariant leaves_on(joined.nodes) == leaves_on(@nodes[..kept]) + fallen(offcut, index).1
     invariant 0
-      <= nodes.size - present_to_joined.size - fallen(offcut, index).0
+      <= joined.nodes.size - kept - fallen(offcut, index).0
       <= if index > offcut.stump { 1 } else { 0 }
     invariant if is_untouched(self, offcut) {
-      nodes == offcut.nodes[..index]
-        and present_to_joined.size == placed(offcut.uncut_to_cut, index)
-        and are_in_old_places(present_to_joined, uncut_to_joined, offcut)
+      joined.nodes == offcut.nodes[..index]
+        and are_in_old_places(joined.present_to_joined, joined.uncut_to_joined, offcut)
     }
 
-    was = offcut.nodes[index]
-    fell = offcut.uncut_to_cut[index] is none
-
-    // A node is known by its parent and its birth, as in `find_again`.
-    if not fell
-        and @nodes.get(present_to_joined.size) is some(node)
-        and node.born == was.born
-        and uncut_to_joined[was.parent] == present_to_joined[node.parent] {
-      uncut_to_joined.push(nodes.size)
-      present_to_joined.push(nodes.size)
-      nodes.push(Node { ..node, parent: present_to_joined[node.parent] })
-    } else if fell or index == offcut.stump {
-      // The stump's end may have died back since, and the branch can't do without it.
-      parent = uncut_to_joined[was.parent] else panic("a stem dies back by just a piece in an hour")
-      at = within_reach(nodes[parent].at, was.at)
-      if not can_move(@room, span(offcut.nodes, was), Span { from: nodes[parent].at, to: at }) {
-        return none
-      }
-
-      uncut_to_joined.push(nodes.size)
-      nodes.push(Node { ..was, parent, at, leaf: if fell { was.leaf } else { none } })
+    place: Size? = if uncut_to_present[index] is some(survivor) {
+      joined.keep(@nodes[survivor])
+    } else if offcut.returning(index) is some(node) {
+      try joined.put_back(@room, node, span(offcut.nodes, node))
     } else {
-      uncut_to_joined.push(none)
-    }
-  }
-
-  while @nodes.get(present_to_joined.size) is some(node) {
-    invariant nodes.size > 0 and nodes[0] == @nodes[0] and are_joined(@room, nodes)
-    invariant present_to_joined.size > 0 and are_kept(@nodes, present_to_joined, nodes)
-    invariant are_back(@room, offcut, uncut_to_joined, nodes)
-    invariant leaves_on(nodes) == leaves_on(@nodes[..present_to_joined.size]) + lost.1
-    invariant 0 <= nodes.size - present_to_joined.size - lost.0 <= 1
-    invariant if is_untouched(self, offcut) {
-      nodes == offcut.nodes and present_to_joined.size == @nodes.size
+      none
     }
 
-    present_to_joined.push(nodes.size)
-    nodes.push(Node { ..node, parent: present_to_joined[node.parent] })
+    joined.uncut_to_joined.push(place)
   }
 
-  (nodes, Renumbering { present_to_joined, uncut_to_joined })
+  while @nodes.get(joined.present_to_joined.size) is some(new_growth) {
+    spec kept = joined.present_to_joined.size
+
+    invariant joined.nodes.size > 0
+      and joined.nodes[0] == @nodes[0]
+      and are_joined(@room, joined.nodes)
+    invariant kept > 0 and are_kept(@nodes, joined.present_to_joined, joined.nodes)
+    invariant are_back(@room, offcut, joined.uncut_to_joined, joined.nodes)
+    invariant leaves_on(joined.nodes) == leaves_on(@nodes[..kept]) + lost.1
+    invariant 0 <= joined.nodes.size - kept - lost.0 <= 1
+    invariant if is_untouched(self, offcut) { joined.nodes == offcut.nodes and kept == @nodes.size }
+
+    _ = joined.keep(new_growth)
+  }
+
+  joined
+}
+
+// What comes back in place of a node that's no longer on the vine. That's all that fell, and the
+// stump's end if it has died back since, which the branch can't do without.
+fn Offcut.returning(self, index: Size) -> Node? {
+  if @uncut_to_cut[index] is none { return @nodes[index] }
+  if index == @stump { Node { ..@nodes[index], leaf: none } } else { none }
+}
+
+// Adds the present vine's next node as it is, and returns its place.
+fn Joined.keep(edit self, node: Node) -> Size {
+  place = @nodes.size
+  @present_to_joined.push(place)
+  @nodes.push(Node { ..node, parent: @present_to_joined[node.parent] })
+  place
+}
+
+// Adds a node of the uncut vine, whose piece lay at `was`. Returns its place, or none if something
+// solid keeps it from its parent.
+fn Joined.put_back(edit self, room: Room, node: Node, was: Span) -> Size? {
+  parent = @uncut_to_joined[node.parent] else panic("a stem dies back by just a piece in an hour")
+  at = within_reach(@nodes[parent].at, node.at)
+  if not can_move(room, was, Span { from: @nodes[parent].at, to: at }) { return none }
+  @nodes.push(Node { ..node, parent, at })
+  @nodes.size - 1
 }
 
 // The nearest place to `to` where a piece of stem could end, if it starts at `from`. A branch

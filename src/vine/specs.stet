@@ -119,9 +119,9 @@ pub spec fn is_cut(before: Vine, piece: Int, now: Vine) -> Bool {
     and now.stored == before.stored * leaves_on(now.nodes) / leaves_on(before.nodes)
 }
 
-// How many of the first `end` nodes have a place after a cut.
-spec fn placed(uncut_to_cut: [Size?], end: Int) -> Int {
-  uncut_to_cut.first_items(max(end, 0)).count(place => place is not none)
+// How many of the first `end` nodes have a place.
+spec fn placed(before_to_now: [Size?], end: Int) -> Int {
+  before_to_now.first_items(max(end, 0)).count(place => place is not none)
 }
 
 // `cut` is just those of the first nodes of `uncut` that have a place, in their order.
@@ -159,6 +159,18 @@ pub spec fn is_untouched(vine: Vine, offcut: Offcut) -> Bool {
 }
 
 // ---- Putting a branch back
+
+// The nodes that were found are the first of the `size` that there are now, in their order, and
+// none of them had fallen.
+spec fn are_found(before_to_now: [Size?], before_to_cut: [Size?], size: Int) -> Bool {
+  before_to_now.first() == some(some(0)) and every index in 1..before_to_now.size {
+    if before_to_now[index] is some(place) {
+      place == placed(before_to_now, index)
+        and place < size
+        and before_to_cut.get(index) is not some(none)
+    }
+  }
+}
 
 // How many of the first `end` nodes fell, and how many leaves fell with them.
 spec fn fallen(offcut: Offcut, end: Int) -> (Int, Int) {
