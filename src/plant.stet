@@ -310,14 +310,7 @@ pub fn Plant.take_back(edit self) {
   put_tips_back(edit @tips, cut, renumbering)
 
   // What fell has missed any move of a stake.
-  if @stakes == cut.stakes { return }
-  for node in 0..@vine.nodes.size {
-    if not renumbering.present_to_joined.has(node) { check_hold(edit @vine, @stakes, node) }
-  }
-
-  for edit tip in @tips {
-    tip.check_grip(Supports { room: @vine.room, stakes: @stakes })
-  }
+  if @stakes != cut.stakes { @check_supports(up_to_date: renumbering.present_to_joined) }
 }
 
 // The tips' order settles ties, so each that fell goes back to the rank that it had.
@@ -382,7 +375,15 @@ pub fn Plant.move_stake(edit self, index: Size, foot: Cell) {
 
   stake = @stakes.get(index) else return
   @stakes[index] = @vine.room.landing(Stake { ..stake, foot }) else return
-  for node in 0..@vine.nodes.size { check_hold(edit @vine, @stakes, node) }
+  @check_supports(up_to_date: [])
+}
+
+// Brings the nodes' holds and the tips' grips into line with where the stakes now are.
+fn Plant.check_supports(edit self, up_to_date: [Size]) {
+  for node in 0..@vine.nodes.size {
+    if not up_to_date.has(node) { check_hold(edit @vine, @stakes, node) }
+  }
+
   for edit tip in @tips {
     tip.check_grip(Supports { room: @vine.room, stakes: @stakes })
   }
