@@ -17,7 +17,7 @@ test "nothing is ever drawn over a shelf" {
   expect picture.count("═") == room.study.count("=") and picture.contains("♠")
 }
 
-test "a leaf yellows on its last day" {
+test "a leaf yellows when it has less than a day left in its present light" {
   leaf = Leaf { born: 0, light: 0 }
   expect leaf_color(leaf, 7 * day) == palette.shaded_leaf
   expect palette.shaded_leaf.red < leaf_color(leaf, 7 * day + hour).red < palette.dying_leaf.red

@@ -324,18 +324,18 @@ test "a stem slumps when its stake is taken away" {
 type Column = Int where 0 <= it < 30
 type Row = Int where 0 <= it < 10
 type Thing = shelf | stake | glass | frame
-data Piece { thing: Thing, column: Column, row: Row, length: Row }
+data Furniture { thing: Thing, column: Column, row: Row, length: Row }
 
-// A drawing with a root, some glass, and these pieces scattered over it.
-fn cluttered(pieces: [Piece], root: (Column, Row)) -> List<List<u8>> {
+// A drawing with a root, some glass, and this furniture scattered over it.
+fn cluttered(furniture: [Furniture], root: (Column, Row)) -> List<List<u8>> {
   var rows = List.filled(10, List.filled(30, u8(' ')))
-  for piece in pieces {
-    for along in 0..=piece.length {
-      match piece.thing {
-        :shelf => rows[piece.row][(piece.column + along) % 30] = '='
-        :glass => rows[piece.row][(piece.column + along) % 30] = ':'
-        :stake => rows[(piece.row + along) % 10][piece.column] = '!'
-        :frame => rows[(piece.row + along) % 10][piece.column] = '|'
+  for item in furniture {
+    for along in 0..=item.length {
+      match item.thing {
+        :shelf => rows[item.row][(item.column + along) % 30] = '='
+        :glass => rows[item.row][(item.column + along) % 30] = ':'
+        :stake => rows[(item.row + along) % 10][item.column] = '!'
+        :frame => rows[(item.row + along) % 10][item.column] = '|'
       }
     }
   }
@@ -375,13 +375,13 @@ fn audit(drawing: [List<u8>], before: Plant, now: Plant) {
 }
 
 test "in any room, the vine is whole, clear of shelves and paid for" (
-  pieces: [Piece; 9],
+  furniture: [Furniture; 9],
   root: (Column, Row),
   seed: u32,
   is_pruned: Bool,
 ) {
   set_time_limit(120s)
-  drawing = cluttered(pieces, root)
+  drawing = cluttered(furniture, root)
   drawn = room.parse(drawing.join("\n").utf8_lossy()) catch _ { return }
   var plant = Plant.new(drawn, seed, 0)
   for _ in 0..2 * week {
@@ -392,8 +392,8 @@ test "in any room, the vine is whole, clear of shelves and paid for" (
     }
 
     if plant.tick % 500 == 0 {
-      piece = pieces[plant.tick / 500]
-      plant.move_stake(0, Cell { column: piece.column, row: piece.row })
+      item = furniture[plant.tick / 500]
+      plant.move_stake(0, Cell { column: item.column, row: item.row })
       if plant.tips.first() is some(tip) { plant.pinch(tip.id) }
     }
 
@@ -475,12 +475,12 @@ test "whenever a cut is taken back, just what fell returns, and just its buds go
 }
 
 test "in any room, cuts can be taken back again and again, unless the stump has sagged" (
-  pieces: [Piece; 9],
+  furniture: [Furniture; 9],
   root: (Column, Row),
   seed: u32,
 ) {
   set_time_limit(120s)
-  drawn = room.parse(cluttered(pieces, root).join("\n").utf8_lossy()) catch _ { return }
+  drawn = room.parse(cluttered(furniture, root).join("\n").utf8_lossy()) catch _ { return }
   var plant = Plant.new(drawn, seed, 0), dice = random.new(seed)
   for _ in 0..30 {
     live(edit plant, 8 * hour)
@@ -547,7 +547,8 @@ fn hall() -> Text {
 test "a long stem that has lost its stakes sinks until a shelf is in its way, and no farther" {
   set_time_limit(120s)
 
-  // Each would cross the shelf in the tick after this one. The checksums are the last release's.
+  // Each would cross the shelf in the tick after this one. The checksums are from the release that
+  // let it.
   (seed, last_clear, checksum) =
     each((187, 10_218, 1_160_801_591), (200, 10_219, 2_983_321_126), (854, 10_222, 3_416_207_530))
   var plant = Plant.new(room.parse(hall()), seed, 132)

@@ -19,7 +19,7 @@ test "a vine from the first release still opens" {
   expect pot.diary.events.last() is some(:care(:pinch(_)))
 }
 
-// The last release without shears saved this at noon, from seed 1 in the built-in room. Don't
+// The release before the shears saved this at noon, from seed 1 in the built-in room. Don't
 // remake it either.
 const ninety_days: [u8] = embed "golden/ninety_days.pot"
 
@@ -33,7 +33,7 @@ test "a vine from before the shears opens as it was, and one that's never cut gr
   expect grown(room.study, 1, 90 * day + day / 2) == plant
 }
 
-// The last release without `u` saved this, half an hour after the last of three cuts. Don't remake
+// The release before `u` saved this, half an hour after the last of three cuts. Don't remake
 // it either.
 const pruned: [u8] = embed "golden/pruned.pot"
 
@@ -44,7 +44,7 @@ test "a vine whose cuts aren't taken back grows as it did" {
   expect helpers.checksum(pot.diary.now) == 616_157_749
 }
 
-test "a cut that the last release made can be taken back" {
+test "a cut that was made in the release before u can be taken back" {
   var pot = decode(pruned) else panic("it was refused")
   pot.diary.record(:care(:take_back))
   expect tally(pot.diary.now) == (143 + 52, 55 + 19, 9371 + 2678)
