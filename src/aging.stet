@@ -9,6 +9,9 @@ pub fn time_left(leaf: Leaf, tick: Int) -> Int {
   claim if leaf.light == 0 { tick + result - leaf.born < 11 * day }
   claim if leaf.light == 1000 { tick + result - leaf.born >= 18 * day }
 
+  // Each leaf gets up to three days more, so that those that grew together don't fall together. The
+  // 37 has no factor in common with three days' ticks, and so scatters close births over all of
+  // them.
   vigor = leaf.born * 37 % (3 * day)
   leaf.born + 8 * day + vigor.abs() + 10 * day * leaf.light / 1000 - tick
 }

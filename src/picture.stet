@@ -23,7 +23,7 @@ pub type Highlight = nothing | tip(Cell) | stake(Stake) | shears(Cell, falling: 
 pub fn draw(plant: Plant, progress: Int = 0, highlight: Highlight = :nothing) -> tui.Frame {
   falling = if highlight is :shears(_, nodes) { copy nodes } else { List<Size>() }
   var picture = backdrop(plant)
-  for stake in plant.stakes { picture.draw_stake(stake, palette.bamboo) }
+  for stake in plant.stakes { picture.draw_stake(stake) }
   picture.draw_stems(plant)
   picture.draw_tendrils(plant, progress, falling)
   picture.draw_leaves(plant)
@@ -65,7 +65,7 @@ fn backdrop(plant: Plant) -> Picture {
     match square.tile {
       :air => Mark { paper: wall }
       :glass if daylight > 0 and cell == sun => Mark { glyph: '☼', ink: palette.sun, paper: sky }
-      :glass if daylight == 0 and index * index % 23 == 2 => Mark {
+      :glass if daylight == 0 and has_star(index) => Mark {
         glyph: '·',
         ink: palette.star,
         paper: sky,
@@ -78,6 +78,10 @@ fn backdrop(plant: Plant) -> Picture {
 
   Picture { room, marks }
 }
+
+// This picks two of every 23 cells, 10 and 13 apart by turns. So the stars look scattered, but are
+// in the same places in every frame.
+fn has_star(index: Int) -> Bool { index * index % 23 == 2 }
 
 fn sky_color(plant: Plant) -> Rgb {
   at_noon =
@@ -120,8 +124,8 @@ fn Picture.put_glyph(edit self, cell: Cell, glyph: Char, ink: Rgb) {
   mark = Mark { glyph, ink, paper: mark.paper }
 }
 
-fn Picture.draw_stake(edit self, stake: Stake, ink: Rgb) {
-  for up in 0..stake.height { @put_glyph(stake.foot.moved(0, -up), '┃', ink) }
+fn Picture.draw_stake(edit self, stake: Stake) {
+  for up in 0..stake.height { @put_glyph(stake.foot.moved(0, -up), '┃', palette.bamboo) }
 }
 
 fn Picture.draw_stems(edit self, plant: Plant) {
@@ -207,6 +211,9 @@ fn leaf_color(leaf: Leaf, tick: Int) -> Rgb {
 // Where a leaf is drawn. Its stalk is on one side of the stem or the other, unless a shelf is
 // in the way.
 fn blade(room: Room, node: Node, leaf: Leaf) -> Point {
+  // The side isn't saved, so it comes from two ticks that never change. The leaf's is counted in
+  // feedings, which are 3 ticks apart. That alone would put every leaf that's renewed on the hour
+  // on the same side, so the node's is mixed in, by a 7 that's just out of step with both.
   side = if (leaf.born / 3 + node.born / 7) % 2 == 0 { 90 * degree } else { -90 * degree }
   choices = [side, -side].map(turn => node.at.plus(toward(node.heading + turn, 5 * dot / 2)))
   choices.first_where(at => {

@@ -18,6 +18,10 @@ import ./geometry { Cell }
 // The least time that a tip takes to grow a node.
 const growing_time = 15
 
+// Ranking the tips means mapping the whole canopy, so they're fed only every so many ticks. This
+// divides `growing_time`, so a tip that has just rested needn't wait.
+const feeding_interval = 3
+
 const nodes_per_leaf = 3
 
 // For how many ticks a cut can be taken back.
@@ -109,7 +113,7 @@ fn Plant.grow(edit self) {
   claim @tick == old @tick and has_only_grown(old @vine, @vine)
 
   for edit tip in @tips { tip.search(edit @vine, @stakes, @tick) }
-  if @tick % 3 == 0 { @feed_tips() }
+  if @tick % feeding_interval == 0 { @feed_tips() }
   if @tick % hour == 0 { @spend_surplus() }
   sag(edit @vine, @stakes)
 }
