@@ -59,16 +59,16 @@ These are the rules that neither SPEC.md nor README.md gives.
   program says so and keeps trying. If it still can't save when they quit, the program fails, and the
   last good save stands.
 - Every save writes the spare and then `vine.pot`. Both are in one folder, so they don't outlast the
-  disk. If neither can be read, the program refuses to start, and leaves both alone.
+  disk.
 - A save first keeps whatever is in either file, unless this copy of the program opened or wrote it. A
   vine is kept as `earlier-….pot`, even if nothing was done in it, as after a crash between the two
   writes, or if it was put back while the program is open. Anything else is kept as `damaged-….pot`,
   which is empty if the disk couldn't read it. Only a save of the same vine is announced, and nothing
   that's kept replaces a different file.
 - If `vine.pot` is missing, a new vine is planted without a question or a notice.
-- A vine can be open in one terminal at a time. If its folder is deleted or replaced, a second copy can
-  get in until the next save locks it again. For as long as that one is open, each of the first copy's
-  saves is a new `earlier-….pot`, and is announced. Afterward it saves as usual.
+- A vine can be open in one terminal at a time, unless its folder has been deleted or replaced since the
+  last save. For as long as a second copy is then open, each of the first copy's saves is a new
+  `earlier-….pot`, and is announced. Afterward it saves as usual.
 - The file holds the vine of a week ago and the events since, so a release that changes how it grows
   also regrows its last week. So does a vine from an earlier release whose stem crossed something solid
   in that week, from then on. A pinch or a cut since then may fall on another tip or piece.

@@ -50,18 +50,6 @@ It's best in a terminal of at least 80 by 24, with a font that has braille.
 | Esc | Cancel, or leave the replay. |
 | `q` | Quit. |
 
-The vine is kept in `~/.local/state/vine`, or under `$XDG_STATE_HOME` if that's set. `--home FOLDER`
-keeps another one somewhere else. If `vine.pot` there is ever damaged, the program carries on from
-`vine.spare`, and keeps the damaged file as `damaged-….pot`. To start again, quit and delete
-`vine.pot`. The last vine is then kept as `earlier-….pot`. To have it back, quit and rename that to
-`vine.pot`, and the vine that it replaces is kept in the same way. So is a newer save of the same
-vine, if you put back a backup, and a notice then names the file. Files from earlier releases
-still open, but a release from before `u` can't open one that this has saved.
-
-If the folder is deleted or replaced while the vine is open, the next save makes it again, or takes it
-over. If a second terminal has opened it by then, what you do in each is kept, in `vine.pot` or in an
-`earlier-….pot`, and the program says which file it set aside.
-
 ## Pruning
 With the shears (✂) in hand, all that would fall is marked: `×` for stem, `♤` for leaves and `~` for
 tendrils. The status line counts it.
@@ -96,6 +84,31 @@ way, and `u` is refused and says so.
 | `!` | A stake. Stack them to make it taller. |
 | `=` and `#` | Shelves and books, which are solid. |
 | Anything else but a space | Solid too, and drawn as it is. It has to be one column wide. |
+
+## The vine's files
+The vine is kept in `~/.local/state/vine`, or in `$XDG_STATE_HOME/vine` if that variable is set.
+`--home FOLDER` keeps another one somewhere else.
+
+| File | What it is |
+|-|-|
+| `vine.pot` | Your vine. Copy this file to make a backup. |
+| `vine.spare` | A second copy, which the program carries on from if `vine.pot` is damaged. |
+| `earlier-….pot` | Another vine, or another save of this one, which was set aside and not overwritten. |
+| `damaged-….pot` | A damaged file, which was set aside in the same way. |
+
+Quit the program before you do any of these.
+- **To start again,** delete `vine.pot`. The last vine is then kept as `earlier-….pot`.
+- **To go back to an earlier vine or a backup,** put that file in place of `vine.pot`. The vine that it
+  replaces is kept as `earlier-….pot`.
+- **If both `vine.pot` and its spare are damaged,** the program won't start, and leaves both alone. Copy a
+  backup over `vine.pot`, and that vine opens. If you have none, move `vine.pot` out of the folder, and a
+  new vine is planted. Either way, the damaged spare is kept as `damaged-….pot`.
+
+If the folder is deleted or replaced while the vine is open, the next save makes it again, or takes it
+over. If a second terminal has opened it by then, what you do in each is kept, and the program says
+which file it set aside.
+
+Files from earlier releases still open, but a release from before `u` can't open one that this has saved.
 
 ## Limits
 - The vine believes the clock. If the program runs while that's years ahead, the vine lives those
