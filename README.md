@@ -1,8 +1,9 @@
 # A Vine on the Shelf
 
-A slow houseplant for the terminal. Its tips sweep in circles, wind up stakes, creep around shelves
-and sag when they reach too far. It grows toward the window as your day passes, whether or not the
-program is open. A new vine comes three days old, and gets to the window in about a week.
+This is a slow houseplant for the terminal, to keep beside your work. Its tips sweep in circles, wind up
+stakes, creep around shelves and sag when they reach too far. It grows toward the window in ticks of five
+minutes, whether or not the program is open. A new vine comes three days old, and gets to the window in
+about a week.
 
 ```
        ♠                                              ⢀⡀
@@ -30,19 +31,21 @@ program is open. A new vine comes three days old, and gets to the window in abou
 ```
 
 ## Running it
-Build it with `stet build`, and then:
+Run these commands in the project's folder. The vine looks best in a terminal of at least 80 by 24, with
+a font that has braille.
 
-    tmp/main                  # plants a vine the first time, and shows it
-    tmp/main --preview 14     # prints how a vine might look 14 days after planting, and saves nothing
+    stet build
+    tmp/main --preview 14
+    tmp/main
 
-A preview counts its days from planting, so a new vine is like a preview of three days.
-
-It's best in a terminal of at least 80 by 24, with a font that has braille.
+The first builds the program. The second prints a picture like the one above, of how a vine might look
+14 days after planting, and saves nothing. The third shows your own vine, and plants it the first time.
+It needs no care, so you can press `q` and come back tomorrow, or tend it with these keys.
 
 | Key | What it does |
 |-|-|
 | `p` | Choose a tip with the arrows, and Enter pinches it. Two buds wake behind it. |
-| `s` | Pick up a stake (again for the next), carry it with the arrows, and Enter puts it down. |
+| `s` | Pick up a stake (again for the next), carry it with the arrows, and Enter drops it onto what's below. |
 | `c` | Take up the shears, to cut a branch off or the whole vine back. |
 | `u` | Take back the last cut. You have 55 to 60 minutes. |
 | `r` | Replay the last week in a minute. Space pauses. |
@@ -63,16 +66,19 @@ tendrils. The status line counts it.
 | `u` | Take back the last cut. |
 | Esc | Put the shears away. |
 
-The leaves that fall take their share of the energy, and two have to stay. Unless the cut is at a fork,
-two buds wake on the stump.
+A cut has to leave at least two leaves. The vine keeps just the share of its energy that belongs to the
+leaves that are left, rounded down. Unless the cut is at a fork, two buds wake on the stump.
 
-For 55 to 60 minutes, `u` takes the last cut back, even if you've quit in between. The
-branch and its share of the energy return, its buds go, and the rest stays as it is. If the stump has
-sagged or died back meanwhile, the branch is joined on again. Very rarely something solid is then in the
-way, and `u` is refused and says so.
+For twelve ticks, which is 55 to 60 minutes, `u` takes the last cut back, even if you've quit in between.
+The branch and its share of the energy return, the cut's buds go, and the rest stays as it is. If the
+stump has sagged or died back meanwhile, the branch is joined on again. Very rarely something solid is
+then in the way, and `u` is refused and says so.
 
 ## Drawing your own room
-    cp rooms/study.txt mine.txt              # and edit it
+A room is a text file. These commands copy the built-in one for you to edit, preview a vine in it, and
+plant one there that's kept in the folder `mine`.
+
+    cp rooms/study.txt mine.txt
     tmp/main --room mine.txt --preview 14
     tmp/main --room mine.txt --home mine
 
@@ -111,81 +117,55 @@ which file it set aside.
 Files from earlier releases still open, but a release from before `u` can't open one that this has saved.
 
 ## Limits
-- The vine believes the clock. If the program runs while that's years ahead, the vine lives those
-  years, and then stands still until the real date gets there.
+- The vine believes the clock, and waits for it if it goes back. If the program runs while the clock is
+  years ahead, the vine lives those years, and then stands still until the real date gets there.
 - In a very large, bare room, the vine often doesn't get to the window, since it has nothing to climb
   and can't hold on to the back wall. Draw it some shelves or stakes.
 
 ## What's proved
-The vine lives in ticks of five minutes. The proofs say nothing about a run that panics. That growth
-doesn't panic is only tested, in generated rooms and over five years in the built-in one. They also stop
-short of the screen, the clock and the disk. So which key does what, all that's drawn or said, reading
-the time, and reading and writing the files are only tested.
+`stet prove` checks these rules for every room and every vine. They say nothing about a run that
+crashes, and they stop short of the screen, the clock and the disk.
 
-Growing:
-- No point of a stem is in a shelf, in anything else that's solid, or outside the room. Growth, sagging
-  and a branch's return are checked first, and don't happen if they would break this rule or the next.
-  The room never changes. Reading from the drawing what's solid is only tested.
-- Nor does a stem meet any of those on its way, as it sags or as its branch is put back. The proof follows
-  every millionth of each piece through every millionth of a straight move. It leaves out the return of
-  a stump that had died back, though that gets the same check. That a stem isn't stopped when nothing is
-  in its way is only tested.
-- Unbroken stem leads from every leaf to the root, and the last two leaves never fall. Both hold
-  after a cut too, and after it's taken back.
-- In each tick, all new stem and leaves are paid for from what was stored and what the leaves gather in
-  that tick. They gather nothing at night, and each has a limit by day. The store never goes below zero,
-  and a pinch, a cut or a stake adds nothing to it. The exact amount gathered, and that the vine does
-  gather and grow, are only tested.
-- Catching up gives the same vine however often the program looks at the clock along the way, and
-  whichever way the clock has moved. Each look makes up a week, or all that's missing if that's less.
-- A saved vine is used as it was read, with the UTC offset that it was planted by, and a new one is
-  planted only if none was found.
+- **Stems stay clear.** No stem is in anything solid or outside the room, which never changes. Nor does
+  one meet anything solid on its way, followed in millionths, as it sags or as a cut branch is put back.
+- **The vine stays whole.** Unbroken stem leads from every leaf to the root, and the last two leaves
+  never fall.
+- **Growth is paid for** from what the leaves have gathered. They gather nothing at night, and each has
+  a limit by day. The store never goes below zero, and a pinch, a cut or a stake adds nothing to it.
+- **Catching up gives the same vine** as staying open, whichever way the clock has moved.
+- **Only tending changes its course.** A pinch, a stake's move, a cut or `u` waits until the vine has
+  caught up, happens once, and is marked to be saved. Choosing, carrying and replaying change nothing.
+- **A pinch** changes no stem or leaf. **A stake's landing place** is straight down, on something solid
+  or the room's bottom edge, and through nothing solid.
+- **A cut** takes just the chosen piece, all that grows from it, and those leaves' share of the store.
+  Nothing is cut if catching up as you press the key changes what would fall.
+- **`u`** adds just the energy, leaves and stem that the cut took, and at most one more piece. Joining
+  them on changes no other piece. It works once, and not after twelve ticks. If it's used straight after
+  the cut, it gives back the very same plant.
+- **A replay** goes through the recorded week in order, and that leads to the vine as it was when the
+  replay began. Nothing under a week old is rewritten or forgotten.
+- **A saved vine** is used as it was read, with its own clock, and a new one is planted only if none was
+  found. Reading it, and each ordinary save, come after a check that this copy has the folder locked.
 
-Tending:
-- A pinch, a stake's move, a cut or `u` happens only when the vine has caught up. It happens once for
-  each press, and is marked to be saved. Choosing, carrying and replaying don't change the vine.
-- A pinch changes no stem or leaf. That it stops the tip that you chose, and wakes buds, is only tested.
-- A stake's landing place is straight down, on something solid or the room's bottom edge, and through
-  nothing solid. That the stake is then put there, and what stems let go of or catch, are only tested.
-- A cut takes the chosen piece and all that grows from it. Every other piece and leaf stays as it was,
-  and the store keeps just the share of the leaves that are left, rounded down. That a cut is refused
-  only if it would leave under two leaves, which tips go and which buds wake are only tested.
-- Nothing is cut during a replay, or if the vine catches up as you press the key and that changes what
-  would fall. Working out what would fall, keeping the shears on their piece as others die back, and
-  asking before a large cut are only tested.
+## What's only tested
+`stet test` tries everything else on examples, on generated rooms and on a simulated machine.
 
-Taking a cut back:
-- `u` adds just the energy, leaves and stem that the cut took, and at most one more piece. It doesn't undo
-  what the vine gathered in between, which can be more than it would have gathered uncut.
-- It works only once, and not when the vine is twelve ticks older, which is 55 to 60 minutes after the
-  cut. Until then it's refused only if something solid is in the way, but that's only tested.
-- A `u` that works leaves the shears with nothing chosen. One that's refused does nothing to the vine.
-- Joining the branch on changes no other piece or leaf. Each of the branch's own pieces is as it was,
-  and moves only if it can't be joined where it was. That `u` moves nothing else afterward, which tips
-  and buds come and go, and that the extra piece is a stump that had died back are only tested.
-- If nothing has happened since the cut, not even a tick, `u` is never refused, and gives the very same
-  plant, tips and all. So it grows on as if it had never been cut. This relies on new tips being
-  numbered higher than all the others, which is only tested.
-
-Replaying:
-- A replay doesn't start while the vine is known to be behind the clock. It goes through the recorded
-  events in order, and they lead to the vine as it was when the replay began. Recording an event
-  doesn't rewrite earlier ones, and nothing under a week old is forgotten. The replay's pace, and that
-  it plays to the end, are only tested.
-
-Saving:
-- The vine is read only after a check that this copy has its folder locked, and each ordinary save needs
-  a fresh one. That the check is right, that a copy without the lock leaves `vine.pot` and its spare
-  alone, and what a save keeps are only tested.
-
-Checked whenever a file is read: its checksum, and that its stems are joined and clear of shelves.
-
-Also only tested:
-- Light, shade and weather, circling, winding and sagging, which shoots are fed and when they stop,
-  when leaves fall, the size at which the vine levels off, and the picture.
-- That the vine survives a damaged or unreadable file, a power cut during a save or a rescue, a full
-  disk, a signal, a second copy of the program and a folder that's deleted or replaced, and that files
-  from earlier releases still open.
-- That a vine that's never cut grows as it did before the shears, and that one cut back hard regrows.
-- That a vine whose cuts aren't taken back grows as it did before `u`.
-- That a save destroys neither another vine, nor a save of the same one that it didn't grow from.
+- **Running:** that growth doesn't crash, in generated rooms and over five years in the built-in one.
+  Also which key does what, all that's drawn or said, and reading the time and the room's drawing.
+- **Growing:** that the vine gathers and grows at all, and how much. That takes in light, weather,
+  winding, sagging, which shoots are fed, when leaves fall, and regrowth after a hard cut.
+- **Stems:** that one isn't stopped when nothing is in its way, and that a stump that had died back
+  crosses nothing solid as `u` returns it.
+- **Pinches and stakes:** that a pinch stops the chosen tip and wakes buds, that a stake is put at its
+  landing place, and what stems then let go of or catch.
+- **Cuts:** working out what would fall, keeping the shears on their piece, asking before a large cut,
+  refusing only one that leaves under two leaves, and which tips go and which buds wake.
+- **`u`:** that it's refused within its time only if something solid is in the way, that the extra piece
+  is the stump, which tips come and go, and that nothing else moves afterward. So is a fact that the
+  proof of "the very same plant" relies on, which is that a new tip is numbered higher than the others.
+- **Replays:** their pace, and that they play to the end.
+- **Files:** that the check of the lock is right, that a copy without the lock leaves `vine.pot` and its
+  spare alone, and that a save destroys no other vine or save. Also that the vine survives damage, a
+  power cut, a full disk, a signal, a second copy and a lost folder. A file's checksum, and that its
+  stems are joined and clear, are checked whenever it's read.
+- **Earlier releases:** that their files still open, and that their vines grow as they did.
