@@ -123,18 +123,19 @@ Files from earlier releases still open, but a release from before `u` can't open
   and can't hold on to the back wall. Draw it some shelves or stakes.
 
 ## What's proved
-`stet prove` checks these rules for every room and every vine. They say nothing about a run that
+`stet prove` proves these rules for any room and any vine. The proofs say nothing about a run that
 crashes, and they stop short of the screen, the clock and the disk.
 
-- **Stems stay clear.** No stem is in anything solid or outside the room, which never changes. Nor does
-  one meet anything solid on its way, followed in millionths, as it sags or as a cut branch is put back.
+- **Stems stay clear.** No stem is in anything solid or outside the room, since growth or a move that
+  would put it there doesn't happen. Nor does one meet anything solid at any millionth of its straight way
+  to a new place. That leaves out a dead stump that `u` brings back, though it gets the same check.
 - **The vine stays whole.** Unbroken stem leads from every leaf to the root, and the last two leaves
   never fall.
 - **Growth is paid for** from what the leaves have gathered. They gather nothing at night, and each has
   a limit by day. The store never goes below zero, and a pinch, a cut or a stake adds nothing to it.
 - **Catching up gives the same vine** as staying open, whichever way the clock has moved.
-- **Only tending changes its course.** A pinch, a stake's move, a cut or `u` waits until the vine has
-  caught up, happens once, and is marked to be saved. Choosing, carrying and replaying change nothing.
+- **Tending happens once,** only when the vine has caught up, and is marked to be saved. That's a pinch, a
+  stake's move, a cut or `u`. Choosing, carrying and replaying don't change the vine.
 - **A pinch** changes no stem or leaf. **A stake's landing place** is straight down, on something solid
   or the room's bottom edge, and through nothing solid.
 - **A cut** takes just the chosen piece, all that grows from it, and those leaves' share of the store.
@@ -148,24 +149,23 @@ crashes, and they stop short of the screen, the clock and the disk.
   found. Reading it, and each ordinary save, come after a check that this copy has the folder locked.
 
 ## What's only tested
-`stet test` tries everything else on examples, on generated rooms and on a simulated machine.
+These aren't proved. `stet test` tries them on examples, in generated rooms and on a simulated machine.
 
 - **Running:** that growth doesn't crash, in generated rooms and over five years in the built-in one.
-  Also which key does what, all that's drawn or said, and reading the time and the room's drawing.
+  Also which key does what, all that's drawn or said, and reading the time and what's solid in a drawing.
 - **Growing:** that the vine gathers and grows at all, and how much. That takes in light, weather,
-  winding, sagging, which shoots are fed, when leaves fall, and regrowth after a hard cut.
-- **Stems:** that one isn't stopped when nothing is in its way, and that a stump that had died back
-  crosses nothing solid as `u` returns it.
+  winding, sagging, which shoots are fed, when leaves fall, and regrowth after a hard cut. Also that a
+  stem isn't stopped when nothing is in its way.
 - **Pinches and stakes:** that a pinch stops the chosen tip and wakes buds, that a stake is put at its
   landing place, and what stems then let go of or catch.
 - **Cuts:** working out what would fall, keeping the shears on their piece, asking before a large cut,
   refusing only one that leaves under two leaves, and which tips go and which buds wake.
 - **`u`:** that it's refused within its time only if something solid is in the way, that the extra piece
-  is the stump, which tips come and go, and that nothing else moves afterward. So is a fact that the
-  proof of "the very same plant" relies on, which is that a new tip is numbered higher than the others.
+  is the stump, which tips come and go, and that nothing else moves afterward. Also that a new tip is numbered
+  higher than the others, which the proof of "the very same plant" relies on.
 - **Replays:** their pace, and that they play to the end.
 - **Files:** that the check of the lock is right, that a copy without the lock leaves `vine.pot` and its
   spare alone, and that a save destroys no other vine or save. Also that the vine survives damage, a
   power cut, a full disk, a signal, a second copy and a lost folder. A file's checksum, and that its
   stems are joined and clear, are checked whenever it's read.
-- **Earlier releases:** that their files still open, and that their vines grow as they did.
+- **Earlier releases:** that their files still open, and that a few of their vines grow as they did.
