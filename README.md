@@ -134,8 +134,8 @@ crashes, and they stop short of the screen, the clock and the disk.
 - **Growth is paid for** from what the leaves have gathered. They gather nothing at night, and each has
   a limit by day. The store never goes below zero, and a pinch, a cut or a stake adds nothing to it.
 - **Catching up gives the same vine** as staying open, whichever way the clock has moved.
-- **Tending happens once,** only when the vine has caught up, and is marked to be saved. That's a pinch, a
-  stake's move, a cut or `u`. Choosing, carrying and replaying don't change the vine.
+- **Tending** by a pinch, a stake's move, a cut or `u` happens only when the vine has caught up, and once
+  for each press. It's marked to be saved. Choosing, carrying and replaying don't change the vine.
 - **A pinch** changes no stem or leaf. **A stake's landing place** is straight down, on something solid
   or the room's bottom edge, and through nothing solid.
 - **A cut** takes just the chosen piece, all that grows from it, and those leaves' share of the store.
@@ -161,8 +161,8 @@ These aren't proved. `stet test` tries them on examples, in generated rooms and 
 - **Cuts:** working out what would fall, keeping the shears on their piece, asking before a large cut,
   refusing only one that leaves under two leaves, and which tips go and which buds wake.
 - **`u`:** that it's refused within its time only if something solid is in the way, that the extra piece
-  is the stump, which tips come and go, and that nothing else moves afterward. Also that a new tip is numbered
-  higher than the others, which the proof of "the very same plant" relies on.
+  is the stump, which tips come and go, and that nothing else moves afterward. Also that a new tip is
+  numbered higher than the others, which the proof of "the very same plant" relies on.
 - **Replays:** their pace, and that they play to the end.
 - **Files:** that the check of the lock is right, that a copy without the lock leaves `vine.pot` and its
   spare alone, and that a save destroys no other vine or save. Also that the vine survives damage, a
